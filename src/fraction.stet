@@ -1,0 +1,55 @@
+// Exact fractions of any size, which are never negative.
+import big { Nat }
+import system
+
+pub type Fraction { pub readonly numerator: Nat, pub readonly denominator: Nat }
+  claim @denominator.value() > 0
+
+// The fraction equals `part / whole`.
+pub spec fn Fraction.is_ratio(self, part: Int, whole: Int) -> Bool {
+  whole > 0 and @numerator.value() * whole == part * @denominator.value()
+}
+
+// Returns `part / whole` in lowest terms, or none if `whole` is zero.
+pub fn Fraction.of(part: Nat, whole: Nat) -> Fraction? {
+  claim (result is none) == (whole.value() == 0)
+  claim if result is some(fraction) { fraction.is_ratio(part.value(), whole.value()) }
+
+  if whole.is_zero() { return none }
+  common = part.gcd(whole)
+  Fraction { numerator: exact_quotient(part, common), denominator: exact_quotient(whole, common) }
+}
+
+// Reads a number such as 1, 0.25, 25% or 1/4, without rounding it.
+pub fn Fraction.parse(text: Str) -> Fraction? {
+  if text.cut('/') is (above, some(below)) {
+    return Fraction.of(try parse_whole(above), try parse_whole(below))
+  }
+
+  if text.strip_suffix("%") is some(percent) { return parse_decimal(percent, shift: 2) }
+  parse_decimal(text, shift: 0)
+}
+
+// Reads any number of digits, and nothing else.
+pub fn parse_whole(digits: Str) -> Nat? { Nat.parse_decimal(digits, system.no_limit) }
+
+// Reads a decimal, and moves its point `shift` places to the left.
+fn parse_decimal(text: Str, shift: u8) -> Fraction? {
+  (whole, after_point) = text.cut('.')
+  places = after_point else ""
+  Fraction.of(try parse_whole("{whole}{places}"), Nat.from_u64(10).pow(places.size + shift))
+}
+
+fn exact_quotient(multiple: Nat, divisor: Nat) -> Nat {
+  claim result.value() * divisor.value() == multiple.value()
+
+  division = multiple.div_rem(divisor) else panic("a divisor is never zero")
+  if not division.remainder.is_zero() { panic("a divisor leaves no remainder") }
+  division.quotient
+}
+
+pub Fraction is Shown {
+  fn text(self) -> Text {
+    if @denominator.to_u64() == 1 { "{@numerator}" } else { "{@numerator}/{@denominator}" }
+  }
+}
