@@ -20,6 +20,39 @@ pub fn Fraction.of(part: Nat, whole: Nat) -> Fraction? {
   Fraction { numerator: exact_quotient(part, common), denominator: exact_quotient(whole, common) }
 }
 
+pub fn Fraction.zero() -> Fraction {
+  Fraction { numerator: Nat.zero(), denominator: Nat.from_u64(1) }
+}
+
+pub fn Fraction.is_one(self) -> Bool { @numerator.compare(@denominator) == 0 }
+
+pub fn Fraction.add(self, other: Fraction) -> Fraction {
+  claim result.is_ratio(
+    @numerator.value() * other.denominator.value() + other.numerator.value() * @denominator.value(),
+    @denominator.value() * other.denominator.value(),
+  )
+
+  part = @numerator.mul(other.denominator).add(other.numerator.mul(@denominator))
+  Fraction.of(part, @denominator.mul(other.denominator)) else panic("no denominator is zero")
+}
+
+// Returns the least multiple of `scale` that gives a whole number when the fraction multiplies it.
+pub fn Fraction.common_denominator(self, scale: Nat) -> Nat {
+  proved require scale.value() > 0
+  claim result.value() > 0
+  claim result.value() % scale.value() == 0 and result.value() % @denominator.value() == 0
+
+  missing = Fraction.of(scale, @denominator) else panic("no denominator is zero")
+  scale.mul(missing.denominator)
+}
+
+// Returns the fraction times `scale`, which has to be a multiple of its denominator.
+pub fn Fraction.scaled(self, scale: Nat) -> Nat {
+  claim result.value() * @denominator.value() == @numerator.value() * scale.value()
+
+  exact_quotient(@numerator.mul(scale), @denominator)
+}
+
 // Reads a number such as 1, 0.25, 25% or 1/4, without rounding it.
 pub fn Fraction.parse(text: Str) -> Fraction? {
   if text.cut('/') is (above, some(below)) {
