@@ -1,0 +1,79 @@
+const small = """
+  factor rain: low high
+    1/4 3/4
+  factor soil: sand clay
+    50% 50%
+  factor yield given soil rain: poor good
+    clay high: 0.4 0.6
+    sand low: 0.9 0.1
+    sand high: 0.2 0.8
+    clay low: 0.7 0.3
+  ask yield
+  case dry year: rain=low soil=clay
+  """
+
+fn refusal_of(file: Str) -> Refusal? {
+  _ = parse(file) catch refusal { return refusal }
+  none
+}
+
+test "a row is found by its label, in whatever order the causes and rows are written" {
+  NetworkFile { network, cases } = parse(small)
+  expect network.factors.map(factor => factor.name) == ["rain", "soil", "yield"]
+  expect network.target == 2 and network.tables[2].causes == [1, 0]
+  expect network.tables[2].rows[[0, 1]].chances.map(chance => "{chance}") == ["1/5", "4/5"]
+  seen: List<Observation> = [
+    Observation { factor: 0, state: 0 },
+    Observation { factor: 1, state: 1 },
+  ]
+  expect cases == [Case { name: "dry year", seen }]
+}
+
+test "a state may be spelled like a keyword" {
+  file = "factor a: ask factor\n 1 0\nfactor b given a: x\n ask : 1\n factor : 1\nask b"
+  expect parse(file).network.tables[1].rows.size == 2
+}
+
+test "a mistake in a table is refused, with its line" {
+  (from, to, line, message) = each(
+    ("1/4 3/4", "1/4 2/4", 2, "this row of rain totals 3/4, and not 1"),
+    ("0.7 0.3", "0.7 0.3001", 9, "this row of yield totals 10001/10000, and not 1"),
+    ("0.7 0.3", "1.3 -0.3", 9, "`-0.3` isn't a chance, such as 0.25, 25% or 1/4"),
+    ("0.7 0.3", "1", 9, "expected 2 chances, one for each state of yield"),
+    ("0.7 0.3", "0.7 0.3 0", 9, "expected 2 chances, one for each state of yield"),
+    ("clay low", "clay", 9, "expected 2 states before a colon, one for each cause of yield"),
+    ("clay low", "low clay", 9, "soil has no state `low`, only: sand clay"),
+    ("clay low", "sand low", 9, "yield already has a row for `sand low`"),
+    ("sand high", "# sand high", 5, "yield needs an indented row for `sand high`"),
+    ("clay high", "# clay high", 5, "yield needs an indented row for `clay high`"),
+    ("  1/4", "1/4", 1, "rain needs an indented row"),
+    ("3/4", "3/4\n  1 0", 3, "rain already has a row"),
+  )
+  expect refusal_of(small.replace(from, to)) == Refusal { line, message }
+}
+
+test "any other mistake is refused, with its line" {
+  (from, to, line, message) = each(
+    (
+      "factor rain",
+      "factor rain given yield",
+      1,
+      "the cause `yield` has to be declared above rain",
+    ),
+    ("factor rain", "factor rain given rain", 1, "the cause `rain` has to be declared above rain"),
+    ("soil rain", "soil soil", 5, "the cause soil is listed twice"),
+    ("given", "if", 5, "expected `factor NAME: STATES` or `factor NAME given CAUSES: STATES`"),
+    ("ask yield", "ask price", 10, "no factor called `price` has been declared"),
+    ("ask yield", "ask yield\nask rain", 11, "a network can ask about only one factor"),
+    ("ask yield", "query yield", 10, "expected factor, ask, case or an indented row"),
+    ("case", " case", 11, "only the rows below a factor may be indented"),
+    ("dry year:", "", 11, "expected `case NAME: FACTOR=STATE ...`"),
+    ("rain=low", "rain=none", 11, "rain has no state `none`, only: low high"),
+  )
+  expect refusal_of(small.replace(from, to)) == Refusal { line, message }
+}
+
+test "a network has to ask something" {
+  expect refusal_of(each("", "factor a: b\n 1"))
+    == Refusal { line: none, message: "there's no line `ask FACTOR`" }
+}
