@@ -1,0 +1,33 @@
+import ./factors { parse_factor, parse_observation }
+
+// Rain is low with weight 2, high with weight 6, and never a flood.
+fn answer_for(words: Str) -> Text {
+  program = Program {
+    factors: [parse_factor([], "rain", "low high flood")],
+    target: 0,
+    steps: [
+      :constant(Nat.zero()),
+      :constant(Nat.from_u64(6)),
+      :input(0, 0),
+      :input(0, 1),
+      :apply(:add, 2, 2),
+      :apply(:multiply, 1, 3),
+    ],
+    outputs: [4, 5, 0],
+  }
+
+  match program.answer(words.words().map(word => parse_observation(program.factors, word))) {
+    :impossible => "impossible"
+    :chances(chances) => chances.map(chance => "{chance}").join(" ")
+  }
+}
+
+test "every state of an unobserved factor counts" { expect answer_for("") == "1/4 3/4 0" }
+
+test "an observation rules out the factor's other states" {
+  expect answer_for(each("rain=high", "rain=high rain=high")) == "0 1 0"
+}
+
+test "observations that leave no weight are impossible" {
+  expect answer_for(each("rain=flood", "rain=low rain=high")) == "impossible"
+}

@@ -1,0 +1,94 @@
+// Straight-line arithmetic on whole numbers. Each step's result goes in a register of its own,
+// which has the step's position as its number.
+import big { Nat }
+import ./factors { Observation, allows }
+
+pub type Register = Size
+
+pub type Step =
+  | input(factor: Size, state: Size)  // 0 if an observation rules the state out, and otherwise 1
+  | constant(Nat)
+  | apply(Operator, Register, Register)
+
+pub table Operator | symbol: Str {
+  add              | "+"
+  multiply         | "*"
+}
+
+pub spec fn Operator.exact(self, a: Int, b: Int) -> Int {
+  match self {
+    :add => a + b
+    :multiply => a * b
+  }
+}
+
+pub fn Operator.apply(self, a: Nat, b: Nat) -> Nat {
+  claim result.value() == @exact(a.value(), b.value())
+
+  match self {
+    :add => a.add(b)
+    :multiply => a.mul(b)
+  }
+}
+
+// The first position at which the step's operands have both been worked out.
+pub fn Step.earliest_position(self) -> Int {
+  if self is :apply(_, a, b) { max(a, b) + 1 } else { 0 }
+}
+
+pub spec fn is_straight_line(steps: [Step]) -> Bool {
+  every at, step in steps { step.earliest_position() <= at }
+}
+
+// Some observations, and a value for each register.
+pub spec data Run { seen: List<Observation>, values: List<Int> }
+
+pub spec fn Run.value(self, register: Int) -> Int { @values.get(register) else 0 }
+
+pub spec fn Run.result_of(self, step: Step) -> Int {
+  match step {
+    :input(factor, state) => if allows(@seen, factor, state) { 1 } else { 0 }
+    :constant(number) => number.value()
+    :apply(operator, a, b) => operator.exact(@value(a), @value(b))
+  }
+}
+
+// Each register holds the result of its step.
+pub spec fn Run.follows(self, steps: [Step]) -> Bool {
+  every at, step in steps { @value(at) == @result_of(step) }
+}
+
+// What it means to do the steps in order.
+pub spec fn run_of(steps: [Step], seen: [Observation]) -> Run {
+  claim result.seen == seen and result.values.size == steps.size
+  claim if is_straight_line(steps) { result.follows(steps) }
+
+  last = steps.last() else return Run { seen, values: [] }
+  earlier = run_of(steps[..steps.size - 1], seen)
+  Run { seen, values: earlier.values + [earlier.result_of(last)] }
+}
+
+pub fn evaluate(steps: [Step], seen: [Observation]) -> List<Nat> {
+  claim result.map(number => number.value()) == run_of(steps, seen).values
+
+  var registers = List<Nat>()
+  for at, step in steps {
+    invariant registers.map(number => number.value()) == run_of(steps[..at], seen).values
+
+    registers.push(match step {
+      :input(factor, state) => input_value(seen, factor, state)
+      :constant(number) => number
+      :apply(operator, a, b) => operator.apply(registers[a], registers[b])
+    })
+  }
+
+  registers
+}
+
+fn input_value(seen: [Observation], factor: Size, state: Size) -> Nat {
+  claim result.value() == if allows(seen, factor, state) { 1 } else { 0 }
+
+  is_ruled_out =
+    seen.any(observation => observation.factor == factor and observation.state != state)
+  Nat.from_u64(if is_ruled_out { 0 } else { 1 })
+}
