@@ -1,0 +1,154 @@
+// A potential is a table of registers, with one for each combination of some factors' states. It's
+// kept as a tree, so that two can be combined whatever order their factors are in.
+import big { Nat }
+import ./builder { Builder }
+import ./meaning { World, table_weight }
+import ./steps { Operator, Register, Run }
+
+pub type Potential = leaf(Register) | split(factor: Size, branches: List<Potential>)
+
+pub spec fn Potential.register(self, world: World) -> Register? {
+  match self {
+    :leaf(register) => register
+    :split(factor, branches) => {
+      state = world.state(factor)
+      if 0 <= state < branches.size { branches[state].register(world) } else { none }
+    }
+  }
+}
+
+pub spec fn Potential.covers(self, world: World) -> Bool { @register(world) is not none }
+
+pub spec fn Potential.value(self, run: Run, world: World) -> Int {
+  if @register(world) is some(register) { run.value(register) } else { 0 }
+}
+
+pub spec fn Potential.ignores(self, factor: Int) -> Bool {
+  every world: World {
+    every state: Size {
+      @register(world.with_state(factor, state)) == @register(world)
+    }
+  }
+}
+
+pub fn Potential.mentions(self, factor: Size) -> Bool {
+  claim result or @ignores(factor)
+
+  :split(own, branches) = self else return false
+  if own == factor { return true }
+  for at, branch in branches {
+    invariant every earlier in branches[..at] { earlier.ignores(factor) }
+
+    if branch.mentions(factor) { return true }
+  }
+
+  false
+}
+
+// Every branch of a split has the same shape, so it's enough to count one.
+pub fn Potential.entry_count(self) -> Int {
+  if self is :split(_, branches) { branches.size * branches[0].entry_count() } else { 1 }
+}
+
+// Keeps just the entries in which the factor has this state.
+fn Potential.restricted(self, factor: Size, state: Size) -> Potential {
+  claim every world: World {
+    if factor < world.states.size {
+      result.register(world) == @register(world.with_state(factor, state))
+    }
+  }
+
+  :split(own, branches) = self else return self
+  if own == factor { return branches[state].restricted(factor, state) }
+  :split(own, branches.map(branch => branch.restricted(factor, state)))
+}
+
+// Adds or multiplies two potentials, entry by entry.
+pub fn combine(edit builder: Builder, operator: Operator, a: Potential, b: Potential) -> Potential {
+  claim builder.extends(old builder)
+  claim every world: World { combines(builder, operator, a, b, result, world) }
+
+  match a {
+    :leaf(x) => {
+      :leaf(y) = b else return combine(edit builder, operator, b, a)
+      :leaf(builder.apply(operator, x, y))
+    }
+    :split(factor, branches) => {
+      var combined = List<Potential>()
+      for state, branch in branches {
+        invariant builder.extends(old builder) and combined.size == state
+        invariant every world: World {
+          if 0 <= world.state(factor) < state {
+            combines(builder, operator, a, b, combined[world.state(factor)], world)
+          }
+        }
+
+        prove every world: World {
+          if world.state(factor) == state { world.with_state(factor, state) == world }
+        }
+
+        combined.push(combine(edit builder, operator, branch, b.restricted(factor, state)))
+      }
+
+      :split(factor, combined)
+    }
+  }
+}
+
+pub spec fn combines(
+  builder: Builder,
+  operator: Operator,
+  a: Potential,
+  b: Potential,
+  both: Potential,
+  world: World,
+) -> Bool {
+  if a.covers(world) and b.covers(world) {
+    both.covers(world) and every run: Run {
+      if run.follows(builder.steps) {
+        both.value(run, world) == operator.exact(a.value(run, world), b.value(run, world))
+      }
+    }
+  }
+}
+
+pub spec fn Potential.covers_states(self, world: World, factor: Int, count: Int) -> Bool {
+  every state in 0..count { @covers(world.with_state(factor, state)) }
+}
+
+pub spec fn Potential.total(self, run: Run, world: World, factor: Int, count: Int) -> Int {
+  range_list(0, count).sum(state => @value(run, world.with_state(factor, state)))
+}
+
+// Removes a factor that has `count` states, by adding up the entries that differ only in it.
+pub fn sum_out(edit builder: Builder, whole: Potential, factor: Size, count: Size) -> Potential {
+  claim builder.extends(old builder)
+  claim every world: World { sums_out(builder, whole, factor, count, result, world) }
+
+  var sum = Potential.leaf(builder.emit(:constant(Nat.zero())))
+  for state in 0..count {
+    invariant builder.extends(old builder)
+    invariant every world: World { sums_out(builder, whole, factor, state, sum, world) }
+
+    sum = combine(edit builder, :add, sum, whole.restricted(factor, state))
+  }
+
+  sum
+}
+
+pub spec fn sums_out(
+  builder: Builder,
+  whole: Potential,
+  factor: Int,
+  count: Int,
+  sum: Potential,
+  world: World,
+) -> Bool {
+  if factor < world.states.size and whole.covers_states(world, factor, count) {
+    sum.covers(world) and every run: Run {
+      if run.follows(builder.steps) {
+        sum.value(run, world) == whole.total(run, world, factor, count)
+      }
+    }
+  }
+}
