@@ -3,6 +3,8 @@
 import big { Nat }
 import ./builder { Builder }
 import ./meaning { World, table_weight }
+import ./network { Network }
+import ./tables { Table }
 import ./steps { Operator, Register, Run }
 
 pub type Potential = leaf(Register) | split(factor: Size, branches: List<Potential>)
@@ -151,4 +153,37 @@ pub spec fn sums_out(
       }
     }
   }
+}
+
+// The inputs that say which of a factor's `count` states are still possible.
+pub fn of_inputs(edit builder: Builder, factor: Size, count: Size) -> Potential {
+  var leaves = List<Potential>()
+  for state in 0..count { leaves.push(:leaf(builder.emit(:input(factor, state)))) }
+  :split(factor, leaves)
+}
+
+// The weights in those rows of a factor's table whose first causes have the `given` states.
+pub fn of_table(
+  edit builder: Builder,
+  network: Network,
+  factor: Size,
+  given: List<Size> = [],
+) -> Potential {
+  own = network.tables[factor]
+  cause = own.causes.get(given.size) else return of_row(edit builder, own, factor, given)
+  var branches = List<Potential>()
+  for state in 0..network.factors[cause].states.size {
+    branches.push(of_table(edit builder, network, factor, given + [state]))
+  }
+
+  :split(cause, branches)
+}
+
+fn of_row(edit builder: Builder, own: Table, factor: Size, given: List<Size>) -> Potential {
+  var leaves = List<Potential>()
+  for chance in own.rows[given].chances {
+    leaves.push(:leaf(builder.emit(:constant(chance.scaled(own.scale)))))
+  }
+
+  :split(factor, leaves)
 }

@@ -1,0 +1,66 @@
+import random
+import ./factors { parse_observation }
+import ./model { Model }
+import ./network_file
+
+fn other_factors(network: Network) -> List<Size> {
+  List
+    .filled_by(network.factors.size, factor => Size(factor))
+    .filter(factor => factor != network.target)
+}
+
+fn compile_file(file: Str) -> Program {
+  network = network_file.parse(file).network
+  compile(network, other_factors(network))
+}
+
+fn chances(program: Program, words: Str) -> List<Text>? {
+  seen = words.words().map(word => parse_observation(program.factors, word))
+  :chances(fractions) = program.answer(seen) else return none
+  fractions.map(fraction => "{fraction}")
+}
+
+test "in any order, the answers are those found by visiting every world" (seed: u64) {
+  var rng = random.new(seed)
+  model = Model.draw(edit rng)
+  network = network_file.parse(model.file()).network
+  var order = other_factors(network)
+  rng.shuffle(edit order)
+  program = compile(network, order)
+  for _ in 0..8 {
+    sightings = model.draw_sightings(edit rng)
+    words = sightings.map(sighting => sighting.word()).join(" ")
+    expect chances(program, words) == model.chances(sightings)
+  }
+}
+
+const armyworm = """
+  factor pests: absent present
+    3/4 1/4
+  factor leaves given pests: whole chewed
+    absent: 1 0
+    present: 1/5 4/5
+  factor yield given pests: poor good
+    absent: 0.1 0.9
+    present: 0.7 0.3
+  factor snow: no yes
+    1 0
+  ask yield
+  """
+
+test "unobserved pests are summed over, and not assumed absent" {
+  program = compile_file(armyworm)
+  expect chances(program, "pests=absent") == ["1/10", "9/10"]
+  expect chances(program, "") == ["1/4", "3/4"]                  // 3/4 * 0.1 + 1/4 * 0.7
+  expect chances(program, "leaves=whole") == ["11/80", "69/80"]  // 15/16 * 0.1 + 1/16 * 0.7
+}
+
+test "observations are impossible even where they have no bearing on the target" {
+  expect chances(compile_file(armyworm), each("pests=absent leaves=chewed", "snow=yes")) is none
+}
+
+test "an observation that's too unlikely for a float is still possible" {
+  rare_snow = "no yes\n  0.{"9".repeat(400)} 0.{"0".repeat(399)}1"
+  program = compile_file(armyworm.replace("no yes\n  1 0", rare_snow))
+  expect chances(program, "snow=yes") == ["1/4", "3/4"]
+}
