@@ -1,0 +1,102 @@
+// Chooses the order in which factors are eliminated. Finding the best is NP-hard, so this tries
+// several greedy rules on the network's graph, and keeps the order whose tables are smallest.
+import ./network { Network }
+
+// How to pick the next factor. Eliminating one makes a table over it and its neighbors, and so
+// links those neighbors to each other.
+pub table Rule      | title: Str {
+  min_fill          | "fewest new links"
+  weighted_min_fill | "lightest new links"
+  min_size          | "smallest table"
+}
+
+// `entries` counts those of every table that the order makes. It's a float since a bad order's
+// count can outgrow any Int, and it has no effect on the answers.
+pub data Plan { rule: Rule, order: List<Size>, entries: F64 }
+
+pub fn choose(network: Network) -> Plan {
+  plans = Rule.all.map(rule => follow(rule, network))
+  plans.min_by(plan => plan.entries) else panic("there's at least one rule")
+}
+
+fn follow(rule: Rule, network: Network) -> Plan {
+  var graph = Graph.of(network), order = List<Size>(), entries = 0.0
+  var costs = List.filled_by(network.factors.size, factor => graph.cost(rule, factor))
+  var remaining = List.filled_by(network.factors.size, factor => Size(factor))
+  _ = remaining.remove(network.target)
+  while remaining.find_min_by(factor => costs[factor]) is some(cheapest) {
+    factor = remaining.remove(cheapest)
+    order.push(factor)
+    entries += graph.table_size(factor)
+    for changed in graph.eliminate(factor) { costs[changed] = graph.cost(rule, changed) }
+  }
+
+  Plan { rule, order, entries }
+}
+
+// Two factors are neighbors if they're in some table together.
+type Graph { state_counts: List<F64>, neighbors: List<Set<Size>> }
+
+fn Graph.of(network: Network) -> Graph {
+  var graph = Graph {
+    state_counts: network.factors.map(factor => F64(factor.states.size)),
+    neighbors: network.factors.map(_ => Set<Size>()),
+  }
+
+  for factor, own in network.tables {
+    for (a, b) in graph.missing_links(own.causes + [factor]) { graph.link(a, b) }
+  }
+
+  graph
+}
+
+fn Graph.link(edit self, a: Size, b: Size) {
+  @neighbors[a].add(b)
+  @neighbors[b].add(a)
+}
+
+fn Graph.missing_links(self, group: [Size]) -> List<(Size, Size)> {
+  var links = List<(Size, Size)>()
+  for at, a in group {
+    for b in group[..at] {
+      if not @neighbors[a].has(b) { links.push((a, b)) }
+    }
+  }
+
+  links
+}
+
+fn Graph.table_size(self, factor: Size) -> F64 {
+  var size = @state_counts[factor]
+  for neighbor in @neighbors[factor] { size *= @state_counts[neighbor] }
+  size
+}
+
+// A factor with this many neighbors is left for later, since comparing each pair of them is slow,
+// and its table would be far too large.
+const hub_neighbors = 64
+
+// The second number breaks ties.
+fn Graph.cost(self, rule: Rule, factor: Size) -> (F64, F64) {
+  size = @table_size(factor)
+  if @neighbors[factor].size >= hub_neighbors { return (F64.infinity(), size) }
+  links = @missing_links(@neighbors[factor].keys())
+  match rule {
+    :min_fill => (F64(links.size), size)
+    :weighted_min_fill => (links.sum(((a, b)) => @state_counts[a] * @state_counts[b]), size)
+    :min_size => (size, F64(links.size))
+  }
+}
+
+// Returns the factors whose costs may have changed.
+fn Graph.eliminate(edit self, factor: Size) -> Set<Size> {
+  around = replace(edit @neighbors[factor], Set()).into_list()
+  for neighbor in around { @neighbors[neighbor].swap_remove(factor) }
+  var changed = Set.of(around)
+  for (a, b) in @missing_links(around) {
+    @link(a, b)
+    changed.add_all(@neighbors[a].intersection(@neighbors[b]))
+  }
+
+  changed
+}
