@@ -5,6 +5,7 @@ import ./builder { Builder }
 import ./network { Network }
 import ./potential { Potential, combine, sum_out }
 import ./program { Program }
+import ./prune { prune }
 import ./steps { Register }
 
 // `order` has every factor but the target, once. It decides the program's size, but not its
@@ -17,7 +18,7 @@ pub fn compile(network: Network, order: [Size]) -> Program {
   }
 
   outputs = target_registers(multiply_all(edit builder, potentials), network.target)
-  Program { factors: network.factors, target: network.target, steps: builder.steps, outputs }
+  prune(Program { factors: network.factors, target: network.target, steps: builder.steps, outputs })
 }
 
 fn first_potentials(edit builder: Builder, network: Network) -> List<Potential> {
