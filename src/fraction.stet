@@ -81,6 +81,17 @@ fn exact_quotient(multiple: Nat, divisor: Nat) -> Nat {
   division.quotient
 }
 
+// A chance to the nearest tenth of a percent. Only a certainty is shown as 0.0% or 100.0%.
+pub fn Fraction.percent(self) -> Text {
+  require @numerator.compare(@denominator) <= 0
+
+  rounded = @numerator.to_integer().mul_int(1000).div_rounded(@denominator.to_integer(), :half_even)
+  tenths = rounded?.to_int() else panic("a chance is at most 1,000 tenths of a percent")
+  if tenths == 0 and not @numerator.is_zero() { return "<0.1%" }
+  if tenths == 1000 and not @is_one() { return ">99.9%" }
+  "{tenths / 10}.{tenths % 10}%"
+}
+
 pub Fraction is Shown {
   fn text(self) -> Text {
     if @denominator.to_u64() == 1 { "{@numerator}" } else { "{@numerator}/{@denominator}" }

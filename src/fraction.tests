@@ -15,3 +15,16 @@ test "anything else is refused" {
   expect parsed(each("", ".", "%", "-0.5", "+1", "1/0", "0/0", "1/", "/2", "1/2/3")) is none
   expect parsed(each("0,5", "1e-3", "0.5.1", "1/2%", "5%%", "0.5/2", "half", " 1")) is none
 }
+
+test "a percentage is rounded, but never to a certainty" {
+  (chance, shown) = each(
+    ("0", "0.0%"),
+    ("0.0004", "<0.1%"),
+    ("0.0006", "0.1%"),
+    ("1/16", "6.2%"),
+    ("2/3", "66.7%"),
+    ("0.9996", ">99.9%"),
+    ("1", "100.0%"),
+  )
+  expect Fraction.parse(chance)?.percent() == shown
+}

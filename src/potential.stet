@@ -173,7 +173,7 @@ pub fn of_table(
   cause = own.causes.get(given.size) else return of_row(edit builder, own, factor, given)
   var branches = List<Potential>()
   for state in 0..network.factors[cause].states.size {
-    branches.push(of_table(edit builder, network, factor, given + [state]))
+    branches.push(of_table(edit builder, network, factor, (copy given) + [state]))
   }
 
   :split(cause, branches)
