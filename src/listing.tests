@@ -1,0 +1,48 @@
+import random
+import ./compiler
+import ./model { Model }
+import ./network_file
+import ./order
+
+const sample = """
+  croprisk program 1
+  factor rain: low high
+  r0 = input rain=low
+  r1 = input rain=high
+  r2 = 3
+  r3 = r1 * r2
+  r4 = r0 + r0
+  output rain: r4 r3
+  end
+
+  """
+
+test "a compiled program reads back as it was written" (seed: u64) {
+  var rng = random.new(seed)
+  network = network_file.parse(Model.draw(edit rng).file()).network
+  program = compiler.compile(network, order.choose(network).order)
+  expect parse(write(program)) == program
+}
+
+test "a listing is written as it was read, however long its constants" {
+  text = sample.replace("= 3", "= {"3".repeat(each(1, 6000))}")
+  expect write(parse(text)) == text
+}
+
+test "a listing that's cut short anywhere is refused" {
+  expect parse(sample[..each(0..sample.size - 1)]) fails Refusal { .. }
+}
+
+test "a line that doesn't belong in a straight-line program is refused" {
+  (from, to, line, message) = each(
+    ("r1 * r2", "r1 * r3", 6, "`r3` isn't the register of an earlier step"),
+    ("r1 * r2", "r1 - r2", 6, "expected an input, a whole number, a sum or a product"),
+    ("= 3", "= 0.3", 5, "expected an input, a whole number, a sum or a product"),
+    ("r2 = 3\n", "", 5, "expected `r2 = ...`"),
+    ("rain=low", "rain=dry", 3, "rain has no state `dry`, only: low high"),
+    ("r4 r3", "r4 r5", 8, "`r5` isn't the register of an earlier step"),
+    ("r4 r3", "r4", 8, "expected a register for each state of rain"),
+    ("output rain: r4 r3\n", "", 7, "expected `output FACTOR: REGISTERS`"),
+  )
+  expect parse(sample.replace(from, to)) fails refusal and refusal == Refusal { line, message }
+}
