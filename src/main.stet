@@ -3,19 +3,30 @@ import cli
 import io
 import system
 import ./compiler
+import ./factors { parse_observation }
 import ./lines { Refusal }
+import ./listing
 import ./network_file
 import ./order
 import ./report
 
 // Compiles a Bayesian network into additions and multiplications.
 type Command =
-  | compile(network: cli.File)  // compile a network, report its size and answer its sample cases
+  // compile a network, report its size and answer its sample cases
+  | compile(network: cli.File, CompileOptions)
+  // answer from a compiled program, given observations such as rainfall=low
+  | run(program: cli.File, observations: List<Text>)
+
+data CompileOptions {
+  out: cli.File?,  // where to save the program
+}
 
 Command is cli.Cli
+CompileOptions is cli.Cli { out as "-o --out" }
 
 const exit_refused: u8 = 1
 const exit_trouble: u8 = 2
+const exit_impossible: u8 = 3
 
 data Failure { exit_code: u8, message: Text }
 
@@ -27,12 +38,31 @@ fn read_with<T: Owned>(file: cli.File, parse: fn(Str) -> T fails Refusal) -> T {
   }
 }
 
-fn compile(source: cli.File) -> u8 {
+fn compile(source: cli.File, out: cli.File?) -> u8 {
+  if out is some(saved) and io.is_same_file(source.path(), saved.path()) {
+    fail Failure { exit_code: exit_trouble, message: "--out would overwrite the network" }
+  }
+
   file = read_with(source, network_file.parse)
   plan = order.choose(file.network)
   program = compiler.compile(file.network, plan.order)
+  if out is some(saved) {
+    io.save_or_print(saved.path(), add => add(listing.write(program)))
+  }
+
   print(report.summary(plan, program, file.cases))
   0
+}
+
+fn run(source: cli.File, words: [Text]) -> u8 {
+  program = read_with(source, listing.parse)
+  seen = words.map(word => parse_observation(program.factors, word)) catch mistake {
+    fail Failure { exit_code: exit_trouble, message: mistake.message }
+  }
+
+  answer = program.answer(seen)
+  print(report.answer(program, answer))
+  if answer is :impossible { exit_impossible } else { 0 }
 }
 
 fn print(text: Str) { io.with_stdout(add => add(text)) }
@@ -53,6 +83,7 @@ fn main() -> u8 {
 
 fn perform(command: Command) -> u8 {
   match command {
-    :compile(network) => compile(network)
+    :compile(network, options) => compile(network, options.out)
+    :run(program, observations) => run(program, observations)
   }
 }

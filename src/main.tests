@@ -1,5 +1,8 @@
 // These tests run the real main on a simulated machine.
-import server/scenarios { CommandResult, run_command, start_command, write_file }
+import server/scenarios {
+  CommandResult, check_all_or_nothing, check_concurrent, read_file, run_command, start_command,
+  write_file,
+}
 
 const field = """
   factor pests: absent present
@@ -52,6 +55,58 @@ test "a network with a mistake is refused" with scenarios {
     write_file("empty", "")
     expect run_command("compile empty") == complaint(1, "empty: there's no line `ask FACTOR`")
   })
+}
+
+test "run answers from the saved program alone" with scenarios {
+  with_tool(() => {
+    expect run_command("compile field -o phone") == CommandResult { stdout: field_report }
+    write_file("field", "")
+    expect run_command("run phone pests=present")
+      == CommandResult { stdout: "yield=failed   70.0%  7/10\nyield=good     30.0%  3/10\n" }
+    expect run_command("run phone yield=failed pests=absent") == CommandResult {
+      exit_code: 3,
+      stdout: "impossible: the tables give these observations no chance\n",
+    }
+
+    expect run_command("run phone pests=some")
+      == complaint(2, "pests has no state `some`, only: absent present")
+    expect run_command("run field")
+      == complaint(1, "field: a compiled program begins with `croprisk program 1`")
+  })
+}
+
+test "a refused network leaves the earlier program alone" with scenarios {
+  with_tool(() => {
+    write_file("phone", "earlier")
+    write_file("short", field.replace("0.3", "0.29"))
+    expect run_command("compile short -o phone").exit_code == 1
+    expect read_file("phone") == "earlier"
+  })
+}
+
+test "the program is never saved over its network" with scenarios {
+  with_tool(() => {
+    expect run_command("compile field -o ./field")
+      == complaint(2, "--out would overwrite the network")
+    expect read_file("field") == field
+  })
+}
+
+// Starts with a program that has been saved, and a network that has been revised since.
+fn with_revision(scene: fn()) {
+  with_tool(() => {
+    expect run_command("compile field -o phone").exit_code == 0
+    write_file("revised", field.replace("3/4 1/4", "1/2 1/2"))
+    scene()
+  })
+}
+
+test "whatever fails, the saved program is the old one or the new one" with scenarios {
+  with_revision(() => check_all_or_nothing("compile revised -o phone", reads: ["run phone"]))
+}
+
+test "a program can be run while it's being replaced" with scenarios {
+  with_revision(() => check_concurrent("compile revised -o phone", "run phone"))
 }
 
 test "a missing file or a wrong command line exits with 2" with scenarios {
