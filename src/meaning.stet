@@ -5,11 +5,11 @@ import ./network { Network }
 import ./tables { Table }
 
 // One way that things could be: a state for each factor.
-pub spec data World { states: List<Int> }
+pub spec data World { states: List<Size> }
 
-pub spec fn World.state(self, factor: Int) -> Int { @states.get(factor) else -1 }
+pub spec fn World.state(self, factor: Int) -> Size { @states.get(factor) else 0 }
 
-pub spec fn World.with_state(self, factor: Int, state: Int) -> World {
+pub spec fn World.with_state(self, factor: Int, state: Size) -> World {
   claim result.states.size == @states.size
 
   if 0 <= factor < @states.size {
@@ -19,8 +19,20 @@ pub spec fn World.with_state(self, factor: Int, state: Int) -> World {
   }
 }
 
-pub spec fn state_count(network: Network, factor: Int) -> Int {
+pub spec fn state_count(network: Network, factor: Int) -> Size {
   if 0 <= factor < network.factors.size { network.factors[factor].states.size } else { 0 }
+}
+
+pub spec fn states_of(network: Network, factor: Int) -> [Size] {
+  claim result == range_list(0, state_count(network, factor))
+
+  range_list(0, state_count(network, factor)).map(state => Size(state))
+}
+
+// Each of the network's factors is in one of its own states.
+pub spec fn World.fits(self, network: Network) -> Bool {
+  @states.size == network.factors.size
+    and every factor in 0..@states.size { @state(factor) < state_count(network, factor) }
 }
 
 // The chance that a factor's table gives to its state in this world, times the table's scale.
@@ -46,7 +58,7 @@ pub spec fn sum_of_worlds(network: Network, seen: [Observation], world: World, c
   }
 
   factor = count - 1
-  range_list(0, state_count(network, factor))
+  states_of(network, factor)
     .sum(state => sum_of_worlds(network, seen, world.with_state(factor, state), factor))
 }
 
@@ -55,4 +67,9 @@ pub spec fn first_world(network: Network) -> World { World { states: network.fac
 // The chance of making these observations, times every table's scale.
 pub spec fn weight(network: Network, seen: [Observation]) -> Int {
   sum_of_worlds(network, seen, first_world(network), network.factors.size)
+}
+
+// The weight of the observations together with each state of a factor, in turn.
+pub spec fn weights_by_state(network: Network, seen: [Observation], factor: Size) -> [Int] {
+  states_of(network, factor).map(state => weight(network, seen + [Observation { factor, state }]))
 }

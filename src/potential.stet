@@ -14,7 +14,7 @@ pub spec fn Potential.register(self, world: World) -> Register? {
     :leaf(register) => register
     :split(factor, branches) => {
       state = world.state(factor)
-      if 0 <= state < branches.size { branches[state].register(world) } else { none }
+      if state < branches.size { branches[state].register(world) } else { none }
     }
   }
 }
@@ -55,7 +55,7 @@ pub fn Potential.entry_count(self) -> Int {
 // Keeps just the entries in which the factor has this state.
 fn Potential.restricted(self, factor: Size, state: Size) -> Potential {
   claim every world: World {
-    if factor < world.states.size {
+    if factor < world.states.size or world.state(factor) == state {
       result.register(world) == @register(world.with_state(factor, state))
     }
   }
@@ -80,7 +80,7 @@ pub fn combine(edit builder: Builder, operator: Operator, a: Potential, b: Poten
       for state, branch in branches {
         invariant builder.extends(old builder) and combined.size == state
         invariant every world: World {
-          if 0 <= world.state(factor) < state {
+          if world.state(factor) < state {
             combines(builder, operator, a, b, combined[world.state(factor)], world)
           }
         }

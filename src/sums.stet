@@ -1,0 +1,222 @@
+// Facts about sums over worlds. The main one is that the factors can be summed in any order.
+import ./factors { Observation }
+import ./meaning {
+  World, first_world, state_count, states_of, sum_of_worlds, weight, weights_by_state, world_weight,
+}
+import ./network { Network }
+
+// Leaving a factor unobserved is the same as adding up what each of its states would give.
+pub proof fn every_state_is_summed(network: Network, seen: [Observation], factor: Size) {
+  require factor < network.factors.size
+  claim weight(network, seen) == weights_by_state(network, seen, factor).sum()
+
+  all = range_list(0, network.factors.size)
+  sum = PartialSum { network, seen, gone: all.filter(other => other != factor) }
+  prove every other in 0..network.factors.size { all[other] == other }
+  prove sum.lacks_only(factor)
+  last_factor(sum, factor)
+  prove every state in states_of(network, factor) {
+    weight(network, seen + [Observation { factor, state }])
+      == sum.at(first_world(network).with_state(factor, state))
+  } by {
+    last_factor_observed(sum, Observation { factor, state })
+  }
+}
+
+// A world's weight, summed over the states of just the factors that are `gone`.
+pub spec data PartialSum { network: Network, seen: List<Observation>, gone: List<Int> }
+
+pub spec fn PartialSum.at(self, world: World) -> Int { @below(@network.factors.size, world) }
+
+spec fn PartialSum.below(self, count: Int, world: World) -> Int {
+  if count <= 0 {
+    return world_weight(@network, @seen, world, @network.factors.size)
+  }
+
+  factor = count - 1
+  if not @gone.has(factor) { return @below(factor, world) }
+  states_of(@network, factor).sum(state => @below(factor, world.with_state(factor, state)))
+}
+
+pub spec fn PartialSum.over(self, factor: Int) -> PartialSum {
+  PartialSum { ..self, gone: @gone + [factor] }
+}
+
+spec fn PartialSum.seeing(self, more: Observation) -> PartialSum {
+  PartialSum { ..self, seen: @seen + [more] }
+}
+
+pub spec fn PartialSum.lacks_only(self, factor: Int) -> Bool {
+  0 <= factor < @network.factors.size
+    and every other in 0..@network.factors.size { @gone.has(other) == (other != factor) }
+}
+
+pub proof fn none_gone(sum: PartialSum, world: World) {
+  require sum.gone.is_empty()
+
+  spec whole = world_weight(sum.network, sum.seen, world, sum.network.factors.size)
+  claim sum.at(world) == whole
+
+  prove every count in 0..=sum.network.factors.size { sum.below(count, world) == whole }
+}
+
+// Any factor can be the one that's summed last.
+pub proof fn one_more_gone(sum: PartialSum, factor: Int, world: World) {
+  require 0 <= factor < sum.network.factors.size, not sum.gone.has(factor)
+  claim sum.over(factor).at(world)
+    == states_of(sum.network, factor).sum(state => sum.at(world.with_state(factor, state)))
+
+  moves_outward(sum, factor, sum.network.factors.size, world)
+}
+
+proof fn moves_outward(sum: PartialSum, factor: Int, count: Int, world: World) {
+  require 0 <= factor < count, not sum.gone.has(factor)
+  decreases count
+
+  spec states = states_of(sum.network, factor)
+  claim sum.over(factor).below(count, world)
+    == states.sum(state => sum.below(count, world.with_state(factor, state)))
+
+  outer = count - 1
+  if outer == factor {
+    prove every state in states {
+      next = world.with_state(factor, state)
+      sum.over(factor).below(factor, next) == sum.below(count, next)
+    } by {
+      not_reached(sum, factor, factor, world.with_state(factor, state))
+    }
+  } else if not sum.gone.has(outer) {
+    moves_outward(sum, factor, outer, world)
+  } else {
+    rows = states_of(sum.network, outer)
+    prove every row in rows {
+      next = world.with_state(outer, row)
+      sum.over(factor).below(outer, next) == sum.across(outer, next, factor, states)
+    } by {
+      moves_outward(sum, factor, outer, world.with_state(outer, row))
+    }
+
+    prove every state in states {
+      next = world.with_state(factor, state)
+      sum.below(count, next) == sum.across(outer, next, outer, rows)
+    }
+
+    sums_swap(sum, world, outer, rows, factor, states)
+  }
+}
+
+spec fn PartialSum.across(self, count: Int, world: World, factor: Int, states: [Size]) -> Int {
+  states.sum(state => @below(count, world.with_state(factor, state)))
+}
+
+proof fn sums_swap(sum: PartialSum, world: World, a: Int, rows: [Size], b: Int, columns: [Size]) {
+  require a != b
+  claim rows.sum(row => sum.across(a, world.with_state(a, row), b, columns))
+    == columns.sum(column => sum.across(a, world.with_state(b, column), a, rows))
+
+  if rows.last() is some(row) {
+    earlier = rows[..rows.size - 1]
+    sums_swap(sum, world, a, earlier, b, columns)
+    prove every column in columns {
+      world.with_state(a, row).with_state(b, column)
+        == world.with_state(b, column).with_state(a, row)
+    }
+
+    prove every column in columns {
+      next = world.with_state(b, column)
+      sum.across(a, next, a, rows)
+        == sum.across(a, next, a, earlier)
+          + sum.below(a, world.with_state(a, row).with_state(b, column))
+    }
+  }
+}
+
+proof fn not_reached(sum: PartialSum, factor: Int, count: Int, world: World) {
+  require count <= factor
+  claim sum.over(factor).below(count, world) == sum.below(count, world)
+
+  if count > 0 {
+    prove every state in states_of(sum.network, count - 1) {
+      next = world.with_state(count - 1, state)
+      sum.over(factor).below(count - 1, next) == sum.below(count - 1, next)
+    } by {
+      not_reached(sum, factor, count - 1, world.with_state(count - 1, state))
+    }
+  }
+}
+
+proof fn all_gone(sum: PartialSum, count: Int, world: World) {
+  require every factor in 0..count { sum.gone.has(factor) }
+  claim sum.below(count, world) == sum_of_worlds(sum.network, sum.seen, world, count)
+
+  if count > 0 {
+    prove every state in states_of(sum.network, count - 1) {
+      next = world.with_state(count - 1, state)
+      sum.below(count - 1, next) == sum_of_worlds(sum.network, sum.seen, next, count - 1)
+    } by {
+      all_gone(sum, count - 1, world.with_state(count - 1, state))
+    }
+  }
+}
+
+proof fn last_factor(sum: PartialSum, factor: Int) {
+  require sum.lacks_only(factor)
+
+  spec start = first_world(sum.network)
+  claim weight(sum.network, sum.seen)
+    == states_of(sum.network, factor).sum(state => sum.at(start.with_state(factor, state)))
+
+  one_more_gone(sum, factor, start)
+  all_gone(sum.over(factor), sum.network.factors.size, start)
+}
+
+// Observing a factor's state is the same as fixing it and summing over all the other factors.
+pub proof fn last_factor_observed(sum: PartialSum, more: Observation) {
+  require sum.lacks_only(more.factor), more.state < state_count(sum.network, more.factor)
+
+  spec start = first_world(sum.network)
+  claim weight(sum.network, sum.seen + [more]) == sum.at(start.with_state(more.factor, more.state))
+
+  last_factor(sum.seeing(more), more.factor)
+  states = states_of(sum.network, more.factor)
+  prove every state in states {
+    next = start.with_state(more.factor, state)
+    sum.seeing(more).at(next) == if state == more.state { sum.at(next) } else { 0 }
+  } by {
+    keeps_one_state(sum, more, sum.network.factors.size, start.with_state(more.factor, state))
+  }
+
+  sum_differs_at(
+    states,
+    more.state,
+    state => sum.seeing(more).at(start.with_state(more.factor, state)),
+    _ => 0,
+  )
+}
+
+proof fn keeps_one_state(sum: PartialSum, more: Observation, count: Int, world: World) {
+  require more.factor < sum.network.factors.size, not sum.gone.has(more.factor)
+
+  spec is_kept = world.state(more.factor) == more.state
+  claim sum.seeing(more).below(count, world) == if is_kept { sum.below(count, world) } else { 0 }
+
+  if count <= 0 {
+    keeps_one_world(sum, more, sum.network.factors.size, world)
+  } else if sum.gone.has(count - 1) {
+    prove every state in states_of(sum.network, count - 1) {
+      next = world.with_state(count - 1, state)
+      sum.seeing(more).below(count - 1, next)
+        == if is_kept { sum.below(count - 1, next) } else { 0 }
+    } by {
+      keeps_one_state(sum, more, count - 1, world.with_state(count - 1, state))
+    }
+  } else {
+    keeps_one_state(sum, more, count - 1, world)
+  }
+}
+
+proof fn keeps_one_world(sum: PartialSum, more: Observation, count: Int, world: World) {
+  spec is_kept = count <= more.factor or world.state(more.factor) == more.state
+  claim world_weight(sum.network, sum.seen + [more], world, count)
+    == if is_kept { world_weight(sum.network, sum.seen, world, count) } else { 0 }
+}
