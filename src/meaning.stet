@@ -35,9 +35,12 @@ pub spec fn World.fits(self, network: Network) -> Bool {
     and every factor in 0..@states.size { @state(factor) < state_count(network, factor) }
 }
 
+// The states of a table's causes, which pick one of its rows.
+pub spec fn World.row_label(self, own: Table) -> [Size] { own.causes.map(cause => @state(cause)) }
+
 // The chance that a factor's table gives to its state in this world, times the table's scale.
 pub spec fn table_weight(own: Table, factor: Int, world: World) -> Int {
-  row = own.rows.get(own.causes.map(cause => world.state(cause))) else return 0
+  row = own.rows.get(world.row_label(own)) else return 0
   chance = row.chances.get(world.state(factor)) else return 0
   chance.numerator.value() * own.scale.value() / chance.denominator.value()
 }

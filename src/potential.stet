@@ -2,9 +2,9 @@
 // kept as a tree, so that two can be combined whatever order their factors are in.
 import big { Nat }
 import ./builder { Builder }
+import ./factors { allows }
 import ./meaning { World, table_weight }
 import ./network { Network }
-import ./tables { Table }
 import ./steps { Operator, Register, Run }
 
 pub type Potential = leaf(Register) | split(factor: Size, branches: List<Potential>)
@@ -157,9 +157,38 @@ pub spec fn sums_out(
 
 // The inputs that say which of a factor's `count` states are still possible.
 pub fn of_inputs(edit builder: Builder, factor: Size, count: Size) -> Potential {
+  claim builder.extends(old builder)
+  claim every world: World {
+    if world.state(factor) < count { result.is_input(builder, world, factor) }
+  }
+
   var leaves = List<Potential>()
-  for state in 0..count { leaves.push(:leaf(builder.emit(:input(factor, state)))) }
+  for state in 0..count {
+    invariant builder.extends(old builder) and leaves.size == state
+    invariant every world: World {
+      if world.state(factor) < state {
+        leaves[world.state(factor)].is_input(builder, world, factor)
+      }
+    }
+
+    leaves.push(:leaf(builder.emit(:input(factor, state))))
+  }
+
   :split(factor, leaves)
+}
+
+pub spec fn Potential.is_input(self, builder: Builder, world: World, factor: Int) -> Bool {
+  @covers(world) and every run: Run {
+    if run.follows(builder.steps) {
+      @value(run, world) == if allows(run.seen, factor, world.state(factor)) { 1 } else { 0 }
+    }
+  }
+}
+
+pub spec fn Potential.is_constant(self, builder: Builder, world: World, number: Int) -> Bool {
+  @covers(world) and every run: Run {
+    if run.follows(builder.steps) { @value(run, world) == number }
+  }
 }
 
 // The weights in those rows of a factor's table whose first causes have the `given` states.
@@ -169,20 +198,59 @@ pub fn of_table(
   factor: Size,
   given: List<Size> = [],
 ) -> Potential {
-  own = network.tables[factor]
-  cause = own.causes.get(given.size) else return of_row(edit builder, own, factor, given)
+  proved require factor < network.tables.size
+  spec own_table = network.tables[factor]
+  claim builder.extends(old builder)
+  claim every world: World {
+    if world.fits(network) and given.is_prefix_of(world.row_label(own_table)) {
+      result.is_constant(builder, world, table_weight(own_table, factor, world))
+    }
+  }
+
+  cause = network.tables[factor].causes.get(given.size)
+    else return of_row(edit builder, network, factor, given)
   var branches = List<Potential>()
   for state in 0..network.factors[cause].states.size {
+    invariant builder.extends(old builder) and branches.size == state
+    invariant every world: World {
+      if world.fits(network)
+          and given.is_prefix_of(world.row_label(own_table))
+          and world.state(cause) < state {
+        branches[world.state(cause)].is_constant(
+          builder,
+          world,
+          table_weight(own_table, factor, world),
+        )
+      }
+    }
+
     branches.push(of_table(edit builder, network, factor, (copy given) + [state]))
   }
 
   :split(cause, branches)
 }
 
-fn of_row(edit builder: Builder, own: Table, factor: Size, given: List<Size>) -> Potential {
+fn of_row(edit builder: Builder, network: Network, factor: Size, given: List<Size>) -> Potential {
+  proved require factor < network.tables.size
+  claim builder.extends(old builder)
+  claim every world: World {
+    if world.fits(network) and given == world.row_label(network.tables[factor]) {
+      result.is_constant(builder, world, table_weight(network.tables[factor], factor, world))
+    }
+  }
+
+  own = network.tables[factor]
+  chances = own.rows[given].chances
   var leaves = List<Potential>()
-  for chance in own.rows[given].chances {
-    leaves.push(:leaf(builder.emit(:constant(chance.scaled(own.scale)))))
+  for state in 0..network.factors[factor].states.size {
+    invariant builder.extends(old builder) and leaves.size == state
+    invariant every world: World {
+      if given == world.row_label(own) and world.state(factor) < state {
+        leaves[world.state(factor)].is_constant(builder, world, table_weight(own, factor, world))
+      }
+    }
+
+    leaves.push(:leaf(builder.emit(:constant(chances[state].scaled(own.scale)))))
   }
 
   :split(factor, leaves)

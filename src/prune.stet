@@ -1,12 +1,21 @@
 // Removes the steps that no output depends on. Folding constants and multiplying by zero both leave
 // such steps behind.
+import ./factors { Observation }
 import ./program { Program }
-import ./steps { Register, Step }
+import ./steps { Register, Run, Step, run_of }
 
 pub fn prune(program: Program) -> Program {
+  claim result.factors == program.factors and result.target == program.target
+  claim every seen: List<Observation> { result.weights(seen) == program.weights(seen) }
+
   is_needed = find_needed(program)
   var kept = List<Step>(), moved = List<Register?>()
   for at, step in program.steps {
+    invariant moved.size == at
+    invariant every run: Run {
+      if run.follows(kept) { agrees(run, run_of(program.steps, run.seen), moved) }
+    }
+
     if is_needed[at] {
       kept.push(renumbered(step, moved))
       moved.push(kept.size - 1)
@@ -17,6 +26,13 @@ pub fn prune(program: Program) -> Program {
 
   outputs = program.outputs.map(output => new_register(moved, output))
   Program { factors: program.factors, target: program.target, steps: kept, outputs }
+}
+
+// Each register that's kept has the value that it had before it was moved.
+spec fn agrees(run: Run, original: Run, moved: [Register?]) -> Bool {
+  every from, to in moved {
+    if to is some(register) { run.value(register) == original.value(from) }
+  }
 }
 
 fn find_needed(program: Program) -> List<Bool> {
