@@ -1,33 +1,80 @@
 // Compiles a network by variable elimination. The arithmetic that would answer one question is
 // written down instead of being done, with inputs in place of the observations.
+part proofs/compiler
+
 import big { Nat }
 import ./builder { Builder }
+import ./factors { Observation }
+import ./meaning { World, first_world, state_count, states_of, weights_by_state, world_weight }
 import ./network { Network }
-import ./potential { Potential, combine, sum_out }
+import ./potential { Potential, combine, sum_out, sums_out }
 import ./program { Program }
 import ./prune { prune }
-import ./steps { Register }
+import ./steps { Register, Run, run_of }
+import ./sums { PartialSum }
 
-// `order` has every factor but the target, once. It decides the program's size, but not its
-// answers.
+// The order decides the program's size, but not its answers.
 pub fn compile(network: Network, order: [Size]) -> Program {
-  var builder = Builder()
-  var potentials = first_potentials(edit builder, network)
-  for factor in order {
-    potentials = eliminate(edit builder, potentials, factor, network.factors[factor].states.size)
+  proved require network.is_elimination_order(order)
+  claim result.factors == network.factors and result.target == network.target
+
+  // Whatever is observed, each output is exactly the weight that the tables define.
+  claim every seen: List<Observation> {
+    result.weights(seen) == weights_by_state(network, seen, network.target)
   }
 
-  outputs = target_registers(multiply_all(edit builder, potentials), network.target)
-  prune(Program { factors: network.factors, target: network.target, steps: builder.steps, outputs })
+  var builder = Builder()
+  var potentials = first_potentials(edit builder, network)
+  for at, factor in order {
+    invariant stand_for(potentials, builder, network, order[..at])
+
+    spec before = potentials
+    spec earlier = builder
+    potentials = eliminate(edit builder, potentials, factor, network.factors[factor].states.size)
+    proof elimination_is_sound(network, order[..at], factor, before, earlier, potentials, builder)
+    prove order[..at + 1] == order[..at] + [factor]
+  }
+
+  spec remaining = potentials
+  last = multiply_all(edit builder, potentials)
+  spec finished = builder
+  outputs = target_registers(last, network.target)
+  whole = Program {
+    factors: network.factors,
+    target: network.target,
+    steps: builder.steps,
+    outputs,
+  }
+
+  prove every seen: List<Observation> {
+    whole.weights(seen) == weights_by_state(network, seen, network.target)
+  } by {
+    outputs_are_weights(network, order, remaining, finished, last, whole, seen)
+  }
+
+  prune(whole)
 }
 
 fn first_potentials(edit builder: Builder, network: Network) -> List<Potential> {
+  claim stand_for(result, builder, network, [])
+
   var potentials = List<Potential>()
   for factor in 0..network.factors.size {
-    potentials.push(potential.of_table(edit builder, network, factor))
-    potentials.push(potential.of_inputs(edit builder, factor, network.factors[factor].states.size))
+    invariant every world: World { weigh_factors(potentials, builder, network, world, factor) }
+
+    weights = potential.of_table(edit builder, network, factor)
+    inputs = potential.of_inputs(edit builder, factor, network.factors[factor].states.size)
+    prove every world: World {
+      weigh_factors(potentials + [weights] + [inputs], builder, network, world, factor + 1)
+    } by {
+      one_more_factor(potentials, weights, inputs, builder, network, world, factor)
+    }
+
+    potentials.push(weights)
+    potentials.push(inputs)
   }
 
+  proof nothing_is_gone(potentials, builder, network)
   potentials
 }
 
@@ -38,20 +85,52 @@ fn eliminate(
   factor: Size,
   count: Size,
 ) -> List<Potential> {
+  claim builder.extends(old builder)
+  claim every world: World {
+    eliminates(builder, old potentials, factor, count, result, world)
+  }
+
+  var (involved, rest) = separate(potentials, factor)
+  spec (parts, others) = (involved, rest)
+  whole = multiply_all(edit builder, involved)
+  sum = sum_out(edit builder, whole, factor, count)
+  prove every world: World {
+    eliminates(builder, old potentials, factor, count, others + [sum], world)
+  } by {
+    others_factor_out(builder, old potentials, parts, others, whole, sum, factor, count, world)
+  }
+
+  rest.push(sum)
+  rest
+}
+
+// Returns the potentials that mention the factor, and those that don't.
+fn separate(take potentials: List<Potential>, factor: Size) -> (List<Potential>, List<Potential>) {
+  claim is_split(old potentials, result.0, result.1)
+  claim every one in result.1 { one.ignores(factor) }
+
   var involved = List<Potential>(), rest = List<Potential>()
-  for one in take potentials {
+  for at, one in take potentials {
+    invariant is_split((old potentials)[..at], involved, rest)
+    invariant every other in rest { other.ignores(factor) }
+
     if one.mentions(factor) { involved.push(one) } else { rest.push(one) }
   }
 
-  whole = multiply_all(edit builder, involved)
-  rest.push(sum_out(edit builder, whole, factor, count))
-  rest
+  (involved, rest)
 }
 
 // Takes the smallest potentials first, so that the product stays small for as long as it can.
 fn multiply_all(edit builder: Builder, take potentials: List<Potential>) -> Potential {
+  claim builder.extends(old builder)
+  claim multiplies(builder, old potentials, result, [])
+
   var whole = Potential.leaf(builder.emit(:constant(Nat.from_u64(1))))
   while potentials.find_min_by(one => one.entry_count()) is some(smallest) {
+    invariant builder.extends(old builder)
+    invariant multiplies(builder, old potentials, whole, potentials)
+
+    proof any_can_go_last(potentials, smallest)
     next = potentials.remove(smallest)
     whole = combine(edit builder, :multiply, next, whole)
   }
@@ -60,6 +139,8 @@ fn multiply_all(edit builder: Builder, take potentials: List<Potential>) -> Pote
 }
 
 fn target_registers(last: Potential, target: Size) -> List<Register> {
+  claim lists_registers(result, last, target)
+
   :split(factor, leaves) = last else panic("the target is never eliminated")
   if factor != target { panic("every other factor has been eliminated") }
   leaves.map(leaf => {

@@ -10,3 +10,9 @@ pub data Network { factors: List<Factor>, tables: List<Table>, target: Size }
     every factor, own in tables {
       every cause in own.causes { cause < factor }
     }
+
+// The order has every factor but the target, once each.
+pub spec fn Network.is_elimination_order(self, order: [Size]) -> Bool {
+  (every at, factor in order { factor < @factors.size and not order[..at].has(factor) })
+    and every factor in 0..@factors.size { order.has(factor) == (factor != @target) }
+}

@@ -15,16 +15,22 @@ pub table Rule      | title: Str {
 pub data Plan { rule: Rule, order: List<Size>, entries: F64 }
 
 pub fn choose(network: Network) -> Plan {
+  claim network.is_elimination_order(result.order)
+
   plans = Rule.all.map(rule => follow(rule, network))
   plans.min_by(plan => plan.entries) else panic("there's at least one rule")
 }
 
 fn follow(rule: Rule, network: Network) -> Plan {
+  claim network.is_elimination_order(result.order)
+
   var graph = Graph.of(network), order = List<Size>(), entries = 0.0
   var costs = List.filled_by(network.factors.size, factor => graph.cost(rule, factor))
   var remaining = List.filled_by(network.factors.size, factor => Size(factor))
   _ = remaining.remove(network.target)
   while remaining.find_min_by(factor => costs[factor]) is some(cheapest) {
+    invariant network.is_elimination_order(order + remaining)
+
     factor = remaining.remove(cheapest)
     order.push(factor)
     entries += graph.table_size(factor)
