@@ -40,6 +40,8 @@ pub spec fn World.row_label(self, own: Table) -> [Size] { own.causes.map(cause =
 
 // The chance that a factor's table gives to its state in this world, times the table's scale.
 pub spec fn table_weight(own: Table, factor: Int, world: World) -> Int {
+  claim result >= 0
+
   row = own.rows.get(world.row_label(own)) else return 0
   chance = row.chances.get(world.state(factor)) else return 0
   chance.numerator.value() * own.scale.value() / chance.denominator.value()
@@ -47,6 +49,8 @@ pub spec fn table_weight(own: Table, factor: Int, world: World) -> Int {
 
 // The product of the first `count` tables' weights, or 0 if an observation rules the world out.
 pub spec fn world_weight(network: Network, seen: [Observation], world: World, count: Int) -> Int {
+  claim result >= 0
+
   if count <= 0 { return 1 }
   factor = count - 1
   own = network.tables.get(factor) else return 0
@@ -56,6 +60,8 @@ pub spec fn world_weight(network: Network, seen: [Observation], world: World, co
 
 // Tries every state of each of the first `count` factors, and adds up those worlds' weights.
 pub spec fn sum_of_worlds(network: Network, seen: [Observation], world: World, count: Int) -> Int {
+  claim result >= 0
+
   if count <= 0 {
     return world_weight(network, seen, world, network.factors.size)
   }
