@@ -45,6 +45,7 @@ fn compile(source: cli.File, out: cli.File?) -> u8 {
 
   file = read_with(source, network_file.parse)
   plan = order.choose(file.network)
+  if report.size_warning(plan) is some(warning) { io.print_error("croprisk: warning: {warning}") }
   program = compiler.compile(file.network, plan.order)
   if out is some(saved) {
     io.save_or_print(saved.path(), add => add(listing.write(program)))

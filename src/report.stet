@@ -4,6 +4,16 @@ import ./network_file { Case }
 import ./order { Plan }
 import ./program { Answer, Program }
 
+// Tables of this many entries make a program of tens of megabytes.
+const many_entries = 1_000_000
+
+// A network can be too tangled for any memory, so this is said before compiling starts.
+pub fn size_warning(plan: Plan) -> Text? {
+  if plan.entries <= F64(many_entries) { return none }
+  "the best order found has over {many_entries.with_commas()} table entries, "
+    + "so compiling may run out of memory, or make a program that's too large for a phone"
+}
+
 pub fn summary(plan: Plan, program: Program, cases: [Case]) -> Text {
   order = plan.order.map(factor => program.factors[factor].name)
   var text = "Order ({plan.rule.title}): {listed(order, if_empty: "nothing to eliminate")}\n"
