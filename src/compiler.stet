@@ -26,13 +26,13 @@ pub fn compile(network: Network, order: [Size]) -> Program {
   var builder = Builder()
   var potentials = first_potentials(edit builder, network)
   for at, factor in order {
+    // The potentials' product is a world's weight, summed over the factors that are gone.
     invariant stand_for(potentials, builder, network, order[..at])
 
     spec before = potentials
     spec earlier = builder
     potentials = eliminate(edit builder, potentials, factor, network.factors[factor].states.size)
     proof elimination_is_sound(network, order[..at], factor, before, earlier, potentials, builder)
-    prove order[..at + 1] == order[..at] + [factor]
   }
 
   spec remaining = potentials
@@ -60,15 +60,11 @@ fn first_potentials(edit builder: Builder, network: Network) -> List<Potential> 
 
   var potentials = List<Potential>()
   for factor in 0..network.factors.size {
+    // Their product is a world's weight in the tables so far, or 0 if it has been ruled out.
     invariant every world: World { weigh_factors(potentials, builder, network, world, factor) }
 
     weights = potential.of_table(edit builder, network, factor)
     inputs = potential.of_inputs(edit builder, factor, network.factors[factor].states.size)
-    prove every world: World {
-      weigh_factors(potentials + [weights] + [inputs], builder, network, world, factor + 1)
-    } by {
-      one_more_factor(potentials, weights, inputs, builder, network, world, factor)
-    }
 
     potentials.push(weights)
     potentials.push(inputs)
@@ -112,7 +108,6 @@ fn separate(take potentials: List<Potential>, factor: Size) -> (List<Potential>,
   var involved = List<Potential>(), rest = List<Potential>()
   for at, one in take potentials {
     invariant is_split((old potentials)[..at], involved, rest)
-    invariant every other in rest { other.ignores(factor) }
 
     if one.mentions(factor) { involved.push(one) } else { rest.push(one) }
   }
@@ -127,7 +122,6 @@ fn multiply_all(edit builder: Builder, take potentials: List<Potential>) -> Pote
 
   var whole = Potential.leaf(builder.emit(:constant(Nat.from_u64(1))))
   while potentials.find_min_by(one => one.entry_count()) is some(smallest) {
-    invariant builder.extends(old builder)
     invariant multiplies(builder, old potentials, whole, potentials)
 
     proof any_can_go_last(potentials, smallest)

@@ -38,9 +38,7 @@ pub fn Potential.mentions(self, factor: Size) -> Bool {
 
   :split(own, branches) = self else return false
   if own == factor { return true }
-  for at, branch in branches {
-    invariant every earlier in branches[..at] { earlier.ignores(factor) }
-
+  for branch in branches {
     if branch.mentions(factor) { return true }
   }
 
@@ -85,10 +83,6 @@ pub fn combine(edit builder: Builder, operator: Operator, a: Potential, b: Poten
           }
         }
 
-        prove every world: World {
-          if world.state(factor) == state { world.with_state(factor, state) == world }
-        }
-
         combined.push(combine(edit builder, operator, branch, b.restricted(factor, state)))
       }
 
@@ -129,7 +123,6 @@ pub fn sum_out(edit builder: Builder, whole: Potential, factor: Size, count: Siz
 
   var sum = Potential.leaf(builder.emit(:constant(Nat.zero())))
   for state in 0..count {
-    invariant builder.extends(old builder)
     invariant every world: World { sums_out(builder, whole, factor, state, sum, world) }
 
     sum = combine(edit builder, :add, sum, whole.restricted(factor, state))
@@ -165,11 +158,6 @@ pub fn of_inputs(edit builder: Builder, factor: Size, count: Size) -> Potential 
   var leaves = List<Potential>()
   for state in 0..count {
     invariant builder.extends(old builder) and leaves.size == state
-    invariant every world: World {
-      if world.state(factor) < state {
-        leaves[world.state(factor)].is_input(builder, world, factor)
-      }
-    }
 
     leaves.push(:leaf(builder.emit(:input(factor, state))))
   }

@@ -33,7 +33,6 @@ pub fn Program.answer(self, seen: [Observation]) -> Answer {
 
   registers = evaluate(@steps, seen)
   weights = @outputs.map(output => registers[output])
-  prove weights.map(weight => weight.value()) == @weights(seen)
   share_out(weights)
 }
 

@@ -12,8 +12,6 @@ pub proof fn every_state_is_summed(network: Network, seen: [Observation], factor
 
   all = range_list(0, network.factors.size)
   sum = PartialSum { network, seen, gone: all.filter(other => other != factor) }
-  prove every other in 0..network.factors.size { all[other] == other }
-  prove sum.lacks_only(factor)
   last_factor(sum, factor)
   prove every state in states_of(network, factor) {
     weight(network, seen + [Observation { factor, state }])
@@ -49,15 +47,6 @@ spec fn PartialSum.seeing(self, more: Observation) -> PartialSum {
 pub spec fn PartialSum.lacks_only(self, factor: Int) -> Bool {
   0 <= factor < @network.factors.size
     and every other in 0..@network.factors.size { @gone.has(other) == (other != factor) }
-}
-
-pub proof fn none_gone(sum: PartialSum, world: World) {
-  require sum.gone.is_empty()
-
-  spec whole = world_weight(sum.network, sum.seen, world, sum.network.factors.size)
-  claim sum.at(world) == whole
-
-  prove every count in 0..=sum.network.factors.size { sum.below(count, world) == whole }
 }
 
 // Any factor can be the one that's summed last.
@@ -120,13 +109,6 @@ proof fn sums_swap(sum: PartialSum, world: World, a: Int, rows: [Size], b: Int, 
     prove every column in columns {
       world.with_state(a, row).with_state(b, column)
         == world.with_state(b, column).with_state(a, row)
-    }
-
-    prove every column in columns {
-      next = world.with_state(b, column)
-      sum.across(a, next, a, rows)
-        == sum.across(a, next, a, earlier)
-          + sum.below(a, world.with_state(a, row).with_state(b, column))
     }
   }
 }

@@ -69,23 +69,11 @@ fn common_denominator(chances: [Fraction]) -> Nat {
   claim result.value() > 0 and makes_whole(result.value(), chances)
 
   var scale = Nat.from_u64(1)
-  for at, chance in chances {
-    invariant scale.value() > 0 and makes_whole(scale.value(), chances[..at])
-
+  for chance in chances {
     larger = chance.common_denominator(scale)
-    prove every earlier in chances[..at] { larger.value() % earlier.denominator.value() == 0 } by {
-      divides_in_turn(earlier.denominator.value(), scale.value(), larger.value())
-    }
 
     scale = larger
   }
 
   scale
-}
-
-proof fn divides_in_turn(small: Int, middle: Int, large: Int) {
-  require small > 0, middle > 0, middle % small == 0, large % middle == 0
-  claim large % small == 0
-
-  prove large == (large / middle) * (middle / small) * small
 }

@@ -45,44 +45,12 @@ spec fn weigh_factors(
   }
 }
 
-proof fn one_more_factor(
-  before: [Potential],
-  weights: Potential,
-  inputs: Potential,
-  builder: Builder,
-  network: Network,
-  world: World,
-  factor: Size,
-) {
-  require factor < network.tables.size, weigh_factors(before, builder, network, world, factor)
-  require if world.fits(network) {
-    weights.is_constant(builder, world, meaning.table_weight(network.tables[factor], factor, world))
-      and inputs.is_input(builder, world, factor)
-  }
-
-  claim weigh_factors(before + [weights] + [inputs], builder, network, world, factor + 1)
-
-  prove every run: Run {
-    product(before + [weights] + [inputs], run, world)
-      == product(before, run, world) * weights.value(run, world) * inputs.value(run, world)
-  }
-}
-
 proof fn nothing_is_gone(potentials: [Potential], builder: Builder, network: Network) {
   require every world: World {
     weigh_factors(potentials, builder, network, world, network.factors.size)
   }
 
   claim stand_for(potentials, builder, network, [])
-
-  prove every world: World {
-    every run: Run {
-      PartialSum { network, seen: run.seen, gone: [] }.at(world)
-        == world_weight(network, run.seen, world, network.factors.size)
-    }
-  } by {
-    sums.none_gone(PartialSum { network, seen: run.seen, gone: [] }, world)
-  }
 }
 
 spec fn is_split(all: [Potential], left: [Potential], right: [Potential]) -> Bool {
@@ -122,12 +90,7 @@ proof fn any_can_go_last(all: [Potential], at: Int) {
   }
 
   earlier = all[..all.size - 1]
-  if at < earlier.size {
-    any_can_go_last(earlier, at)
-    prove all.without(at) == earlier.without(at) + [all[earlier.size]]
-  } else {
-    prove all.without(at) == earlier
-  }
+  if at < earlier.size { any_can_go_last(earlier, at) }
 }
 
 spec fn eliminates(
@@ -231,8 +194,6 @@ proof fn elimination_is_sound(
   } by {
     count = state_count(network, factor)
     prove every state in 0..count { world.with_state(factor, state).fits(network) }
-    prove every state in 0..count { cover(before, world.with_state(factor, state)) }
-    prove eliminates(builder, before, factor, count, after, world)
     prove every run: Run {
       if run.follows(builder.steps) {
         product(after, run, world)
@@ -272,16 +233,12 @@ proof fn outputs_are_weights(
 
   run = run_of(whole.steps, seen)
   sum = PartialSum { network, seen, gone: order }
-  prove run.follows(builder.steps)
   prove every state, output in whole.outputs {
     run.value(output)
       == meaning.weight(network, seen + [Observation { factor: network.target, state }])
   } by {
     world = first_world(network).with_state(network.target, state)
     prove world.fits(network)
-    prove world.state(network.target) == state
-    prove last.register(world) == output
-    prove product(remaining, run, world) == sum.at(world)
     sums.last_factor_observed(sum, Observation { factor: network.target, state })
   }
 }

@@ -56,9 +56,7 @@ proof fn each_world_counts(
   claim world_weight(network, seen, goal, network.factors.size)
     <= sum_of_worlds(network, seen, start, count)
 
-  if count == 0 {
-    prove start.states == goal.states
-  } else {
+  if count > 0 {
     factor = count - 1
     each_world_counts(network, seen, goal, start.with_state(factor, goal.state(factor)), factor)
     prove states_of(network, factor)[goal.state(factor)] == goal.state(factor)
