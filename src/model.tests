@@ -1,14 +1,25 @@
 // Small random networks, and their answers by visiting every world. This uses none of the
 // program's code, and meets it only as text.
+import big { Integer }
 import random { Rng }
 
-// A row holds whole shares, and a state's chance is its share of the row's total.
-data Variable { state_count: Size, causes: List<Int>, rows: Map<List<Int>, List<Int>> }
+// A state's chance is its share of the row's total, and `words` is how the file spells those.
+data Shares { shares: List<i128>, total: i128, words: List<Text> }
+data Variable { state_count: Size, causes: List<Int>, rows: Map<List<Int>, Shares> }
 pub type Model { variables: List<Variable>, target: Int }
 pub data Sighting { variable: Int, state: Int }
 
-// Every row's total divides this, since none is above 10.
-const row_multiple = 2520
+// With this many decimal places, a chance doesn't fit in a float or in 64 bits.
+const max_places = 24
+
+// Every row's total divides this.
+const row_multiple: i128 = 2520 * 997 * power_of_ten(max_places)
+
+fn power_of_ten(places: Int) -> i128 {
+  var power = i128(1)
+  for _ in 0..places { power *= 10 }
+  power
+}
 
 pub fn Model.draw(edit rng: Rng) -> Model {
   var variables = List<Variable>()
@@ -26,11 +37,54 @@ pub fn Model.draw(edit rng: Rng) -> Model {
   Model { target: rng.below(variables.size), variables }
 }
 
+fn draw_row(edit rng: Rng, state_count: Size) -> Shares {
+  if rng.below(3) == 0 {
+    total = i128(if rng.below(4) == 0 { 997 * (1 + rng.below(10)) } else { 1 + rng.below(10) })
+    shares = draw_shares(edit rng, state_count, total)
+    return Shares { shares, total, words: shares.map(share => "{share}/{total}") }
+  }
+
+  places = rng.below(if rng.below(4) == 0 { max_places + 1 } else { 5 })
+  total = power_of_ten(places)
+  shares = draw_shares(edit rng, state_count, total)
+  Shares { shares, total, words: shares.map(share => spell(edit rng, share, places)) }
+}
+
 // Many shares are zero, so that observations are often impossible.
-fn draw_row(edit rng: Rng, state_count: Size) -> List<Int> {
-  var shares = List.filled_by(state_count, _ => Int(rng.below(4)))
-  shares[rng.below(state_count)] += 1
+fn draw_shares(edit rng: Rng, state_count: Size, total: i128) -> List<i128> {
+  var shares = List<i128>(), left = total
+  for _ in 1..state_count {
+    wide = i128(rng.below(1 << 50)) * (1 << 50) + rng.below(1 << 50)
+    share = if rng.below(4) == 0 { 0 } else { wide % (left + 1) }
+    shares.push(share)
+    left -= share
+  }
+
+  shares.push(left)
+  rng.shuffle(edit shares)
   shares
+}
+
+// Writes share / 10^places as a decimal, a percentage or a fraction, so that one row may mix them.
+fn spell(edit rng: Rng, share: i128, places: Int) -> Text {
+  match rng.below(5) {
+    0 | 1 => with_point(edit rng, share, places)
+    2 | 3 => with_point(edit rng, share * 100, places) + "%"
+    else => "{share}/{power_of_ten(places)}"
+  }
+}
+
+// The zeros at either end may be left out, as in .5 and 25.
+fn with_point(edit rng: Rng, number: i128, places: Int) -> Text {
+  digits = "{number}".pad_start(places + 1, '0')
+  whole = digits[..digits.size - places]
+  var after = copy digits[whole.size..]
+  if rng.below(2) == 0 {
+    while after.ends_with("0") { _ = after.pop() }
+  }
+
+  if after.is_empty() { return whole }
+  if whole == "0" and rng.below(4) == 0 { ".{after}" } else { "{whole}.{after}" }
 }
 
 // May name the target, or name one variable twice.
@@ -63,9 +117,8 @@ pub fn Model.file(self) -> Text {
     for cause in variable.causes { file += " v{cause}" }
     file += ":"
     for state in 0..variable.state_count { file += " s{state}" }
-    for label, shares in variable.rows {
-      file += "\n  {label.map(state => "s{state}").join(" ")}:"
-      for share in shares { file += " {share}/{shares.sum()}" }
+    for label, row in variable.rows {
+      file += "\n  {label.map(state => "s{state}").join(" ")}: {row.words.join(" ")}"
     }
 
     file += "\n"
@@ -74,11 +127,25 @@ pub fn Model.file(self) -> Text {
   file + "ask v{@target}"
 }
 
-fn Model.world_weight(self, world: [Int]) -> i128 {
-  var weight = i128(1)
+// Moves one chance by the least amount that its row can express, and returns the row's new total.
+pub fn Model.nudge(edit self, edit rng: Rng) -> Text {
+  edit variable = @variables[rng.below(@variables.size)]
+  label = variable.rows.keys()[rng.below(variable.rows.size)]
+  edit row = variable.rows[label]
+  state = rng.below(variable.state_count)
+  change = if row.shares[state] > 0 and rng.below(2) == 0 { -1 } else { 1 }
+  share = row.shares[state] + change
+  places = "{row.total}".size - 1
+  is_decimal = row.total == power_of_ten(places)
+  row.words[state] = if is_decimal { spell(edit rng, share, places) } else { "{share}/{row.total}" }
+  lowest_terms(Integer.from_i128(row.total + change), Integer.from_i128(row.total))
+}
+
+fn Model.world_weight(self, world: [Int]) -> Integer {
+  var weight = Integer.from_int(1)
   for at, variable in @variables {
-    shares = variable.rows[variable.causes.map(cause => world[cause])]
-    weight *= shares[world[at]] * (row_multiple / shares.sum())
+    row = variable.rows[variable.causes.map(cause => world[cause])]
+    weight = weight.mul(Integer.from_i128(row.shares[world[at]] * (row_multiple / row.total)))
   }
 
   weight
@@ -86,20 +153,27 @@ fn Model.world_weight(self, world: [Int]) -> i128 {
 
 // The chance of each of the target's states, or none if the sightings are impossible.
 pub fn Model.chances(self, sightings: [Sighting]) -> List<Text>? {
-  var weights = List.filled(@variables[@target].state_count, i128(0)), total = i128(0)
+  var total = Integer.from_int(0)
+  var weights = List.filled(@variables[@target].state_count, total)
   for world in combinations(@variables.map(variable => variable.state_count)) {
     if sightings.all(sighting => world[sighting.variable] == sighting.state) {
       weight = @world_weight(world)
-      weights[world[@target]] += weight
-      total += weight
+      weights[world[@target]] = weights[world[@target]].add(weight)
+      total = total.add(weight)
     }
   }
 
-  if total == 0 { none } else { weights.map(weight => lowest_terms(weight, total)) }
+  if total.is_zero() { none } else { weights.map(weight => lowest_terms(weight, total)) }
 }
 
-fn lowest_terms(part: i128, whole: i128) -> Text {
+// This has its own Euclid's algorithm, since the program uses the library's.
+fn lowest_terms(part: Integer, whole: Integer) -> Text {
   var common = whole, rest = part
-  while rest != 0 { (common, rest) = (rest, common % rest) }
-  if common == whole { "{part / whole}" } else { "{part / common}/{whole / common}" }
+  while common.div_rem_floor(rest) is some(division) { (common, rest) = (rest, division.remainder) }
+  (above, below) = (quotient(part, common), quotient(whole, common))
+  if common == whole { "{above}" } else { "{above}/{below}" }
+}
+
+fn quotient(multiple: Integer, divisor: Integer) -> Integer {
+  multiple.div_rem_floor(divisor)?.quotient else panic("a total isn't zero")
 }

@@ -1,3 +1,6 @@
+import random
+import ./model { Model }
+
 const small = """
   factor rain: low high
     1/4 3/4
@@ -76,4 +79,23 @@ test "any other mistake is refused, with its line" {
 test "a network has to ask something" {
   expect refusal_of(each("", "factor a: b\n 1"))
     == Refusal { line: none, message: "there's no line `ask FACTOR`" }
+}
+
+test "a drawn row is refused if one chance is off in its last digit" (seed: u64) {
+  var rng = random.new(seed)
+  var model = Model.draw(edit rng)
+  total = model.nudge(edit rng)
+  expect refusal_of(model.file()) is some(refusal)
+    and refusal.message.ends_with(" totals {total}, and not 1")
+}
+
+test "a drawn table is refused if any one of its rows is left out" (seed: u64) {
+  var rng = random.new(seed)
+  file = Model.draw(edit rng).file()
+  var lines = file.lines()
+  rows = List.filled_by(lines.size, at => Size(at)).filter(at => lines[at].starts_with(" "))
+  label = lines.remove(rows[rng.below(rows.size)]).cut(':').0.trim()
+  row = if label.is_empty() { "row" } else { "row for `{label}`" }
+  expect refusal_of(lines.join("\n")) is some(refusal)
+    and refusal.message.ends_with(" needs an indented {row}")
 }
