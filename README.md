@@ -53,7 +53,7 @@ Then come the steps, which are done once each, in order, and the outputs:
 
 A state's chance is its weight divided by the total of the weights. If that total is 0, the
 observations are impossible. Use integers of any size, such as `BigInteger` or `BigInt`, since the
-weights soon outgrow 64 bits. `phone_answer` in test/phone.py does the arithmetic in 18 lines.
+weights soon outgrow 64 bits. `phone_answer` in test/phone.py does all of this in 19 lines.
 
 ## What's proved
 

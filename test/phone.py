@@ -7,98 +7,204 @@ import itertools
 import math
 import os
 import random
+import re
 import subprocess
 import sys
+from collections import Counter, namedtuple
 from fractions import Fraction
 
 if hasattr(sys, "set_int_max_str_digits"):
     sys.set_int_max_str_digits(0)
 random.seed(1)
 STATES = ("no", "yes")
+IMPOSSIBLE = "impossible: the tables give these observations no chance"
+
+# Any of these may name a factor or a state, though most look like a part of a file's format.
+NAMES = "end factor given ask case input output r0 + * 0 1/2 5% <300mm -5°C mbũri ng'ombe".split()
+
+# `rows` has a list of chances for each tuple of the causes' states.
+Factor = namedtuple("Factor", "name states causes rows")
 
 
-def croprisk(*arguments):
+def croprisk(*arguments, exit_code=0):
     command = [os.environ["PROGRAM"], *arguments]
-    return subprocess.run(command, capture_output=True, text=True, check=True)
+    done = subprocess.run(command, capture_output=True, encoding="utf-8")
+    assert done.returncode == exit_code, done
+    return done
 
 
-def compile_network(causes):
-    """Draws tables for factors with these causes. Returns them, and what compiling warned of."""
-    tables = []
-    with open("network", "w") as file:
-        for factor, own in enumerate(causes):
-            given = " given " + " ".join(f"f{cause}" for cause in own) if own else ""
-            print(f"factor f{factor}{given}: no yes", file=file)
-            tables.append({})
-            for label in itertools.product(STATES, repeat=len(own)):
-                yes = Fraction(random.randint(1, 99), 100)
-                tables[-1][label] = {"no": 1 - yes, "yes": yes}
-                print(" ", *label, ":", 1 - yes, yes, file=file)
-        print(f"ask f{len(causes) - 1}", file=file)
-    return tables, croprisk("compile", "network", "-o", "program").stderr
+def spell(chance):
+    """Writes a chance as a fraction or, if that's exact, as a decimal or a percentage."""
+    millionths = chance * 10**6
+    if millionths.denominator > 1:
+        return str(chance)
+    decimal = "%d.%06d" % divmod(millionths, 10**6)
+    percent = "%d.%04d" % divmod(millionths, 10**4)
+    return random.choice(
+        [str(chance), decimal.rstrip("0").rstrip("."), percent.rstrip("0").rstrip(".") + "%"]
+    )
+
+
+def words(seen):
+    return [f"{name}={state}" for name, state in seen]
+
+
+def compile_network(factors, target, cases=()):
+    with open("network", "w", encoding="utf-8") as file:
+        for factor in factors:
+            given = "".join(f" {cause}" for cause in ["given", *factor.causes] if factor.causes)
+            print(f"factor {factor.name}{given}:", *factor.states, file=file)
+            for label, chances in factor.rows.items():
+                print(" ", *label, ":", *map(spell, chances), file=file)
+        print("ask", target.name, file=file)
+        for seen in cases:
+            print("case sample:", *words(seen), file=file)
+    return croprisk("compile", "network", "-o", "program")
 
 
 def phone_answer(seen):
+    """Takes (factor, state) pairs. Returns each state's chance, or None if they're impossible."""
+    with open("program", encoding="utf-8") as file:
+        heading, *body, output, end = file.read().splitlines()
+    assert (heading, end) == ("croprisk program 1", "end")
     registers = {}
-    with open("program") as file:
-        for line in file:
-            name, *words = line.split()
-            if name == "output":
-                weights = [registers[word] for word in words[1:]]
-                return [Fraction(weight, sum(weights)) for weight in weights]
-            if words[0] != "=":
-                continue
-            if words[1] == "input":
-                factor, state = words[2].split("=")
-                registers[name] = int(seen.get(factor, state) == state)
-            elif len(words) == 2:
-                registers[name] = int(words[1])
-            else:
-                operate = {"+": sum, "*": math.prod}[words[2]]
-                registers[name] = operate([registers[words[1]], registers[words[3]]])
+    for line in itertools.dropwhile(lambda line: line.startswith("factor "), body):
+        name, step = line.split(" = ")
+        assert name == f"r{len(registers)}", line
+        if step.startswith("input "):
+            factor, state = step[len("input ") :].split("=")
+            registers[name] = int(all(found == state for which, found in seen if which == factor))
+        elif re.fullmatch("[0-9]+", step):
+            registers[name] = int(step)
+        else:
+            a, symbol, b = step.split(" ")
+            registers[name] = {"+": sum, "*": math.prod}[symbol]([registers[a], registers[b]])
+    weights = [registers[name] for name in output.split(": ")[1].split(" ")]
+    return [Fraction(weight, sum(weights)) for weight in weights] if any(weights) else None
 
 
-def answer(seen):
-    printed = croprisk("run", "program", *(f"{factor}={state}" for factor, state in seen.items()))
-    chances = [Fraction(line.split()[-1]) for line in printed.stdout.splitlines()]
-    assert chances == phone_answer(seen), seen
-    return chances
+def check_printed(lines, target, chances):
+    if chances is None:
+        assert [line.strip() for line in lines] == [IMPOSSIBLE], lines
+        return
+    expected = [
+        [f"{target.name}={state}", percent(chance), str(chance)]
+        for state, chance in zip(target.states, chances)
+    ]
+    assert [line.split() for line in lines] == expected, (lines, expected)
+
+
+def percent(chance):
+    tenths = round(chance * 1000)
+    if 0 < chance < 1 and tenths in (0, 1000):
+        return ">99.9%" if tenths else "<0.1%"
+    return "%d.%d%%" % divmod(tenths, 10)
+
+
+def check_answer(target, seen, chances):
+    """Both the phone and the run command have to give these chances."""
+    assert phone_answer(seen) == chances, seen
+    printed = croprisk("run", "program", "--", *words(seen), exit_code=0 if chances else 3)
+    check_printed(printed.stdout.splitlines(), target, chances)
+
+
+def visit_every_world(factors, target, seen):
+    totals = dict.fromkeys(target.states, 0)
+    for states in itertools.product(*(factor.states for factor in factors)):
+        world = {factor.name: state for factor, state in zip(factors, states)}
+        if all(world[name] == state for name, state in seen):
+            totals[world[target.name]] += math.prod(
+                own.rows[tuple(world[cause] for cause in own.causes)][own.states.index(state)]
+                for own, state in zip(factors, states)
+            )
+    total = sum(totals.values())
+    return [part / total for part in totals.values()] if total else None
+
+
+def draw_row(state_count):
+    """A small total makes many chances zero, and so many observations impossible."""
+    total = random.choice([1, 2, 3, 7, 20, 100, 1000, 10**6, 10**30 + 57])
+    cuts = sorted(random.randint(0, total) for _ in range(state_count - 1))
+    return [Fraction(high - low, total) for low, high in zip([0, *cuts], [*cuts, total])]
+
+
+def draw_network():
+    factors = []
+    for name in random.sample(NAMES, random.randint(1, 5)):
+        states = random.sample(NAMES, random.randint(1, 4))
+        causes = random.sample(factors, random.randint(0, min(3, len(factors))))
+        labels = list(itertools.product(*(cause.states for cause in causes)))
+        random.shuffle(labels)
+        rows = {label: draw_row(len(states)) for label in labels}
+        factors.append(Factor(name, states, [cause.name for cause in causes], rows))
+    return factors
+
+
+def draw_seen(factors):
+    """May name the target, or name one factor twice."""
+    observed = random.choices(factors, k=random.randint(1, len(factors)))
+    return [(factor.name, random.choice(factor.states)) for factor in observed]
+
+
+def yes_or_no_network(causes):
+    factors = []
+    for at, own in enumerate(causes):
+        rows = {}
+        for label in itertools.product(STATES, repeat=len(own)):
+            yes = Fraction(random.randint(1, 99), 100)
+            rows[label] = [1 - yes, yes]
+        factors.append(Factor(f"f{at}", STATES, [f"f{cause}" for cause in own], rows))
+    return factors
 
 
 def grid(side):
     return [[at - 1] * (at % side > 0) + [at - side] * (at >= side) for at in range(side * side)]
 
 
+def test_drawn_networks_match_every_world():
+    met = Counter()
+    for _ in range(150):
+        factors = draw_network()
+        target = random.choice(factors)
+        cases = [[]] + [draw_seen(factors) for _ in range(4)]
+        reports = compile_network(factors, target, cases).stdout.split("\n\n")[1:]
+        assert len(reports) == len(cases), reports
+        for seen, report in zip(cases, reports):
+            chances = visit_every_world(factors, target, seen)
+            check_answer(target, seen, chances)
+            check_printed(report.splitlines()[1:], target, chances)
+            if chances is None:
+                met["contradiction" if len(dict(seen)) < len(set(seen)) else "chance of zero"] += 1
+            else:
+                met["many states"] += sum(chance > 0 for chance in chances) > 2
+    assert len(met) == 3 and min(met.values()) >= 30, met
+
+
 def test_small_grid_matches_every_world():
-    causes = grid(3)
-    tables, _ = compile_network(causes)
-    for seen in ({}, {"f0": "yes"}, {"f2": "no", "f6": "yes"}, {"f8": "no"}):
-        totals = dict.fromkeys(STATES, 0)
-        for world in itertools.product(STATES, repeat=len(causes)):
-            if all(seen.get(f"f{at}", state) == state for at, state in enumerate(world)):
-                totals[world[-1]] += math.prod(
-                    tables[at][tuple(world[cause] for cause in own)][world[at]]
-                    for at, own in enumerate(causes)
-                )
-        assert answer(seen) == [totals[state] / sum(totals.values()) for state in STATES], seen
+    factors = yes_or_no_network(grid(3))
+    compile_network(factors, factors[-1])
+    for seen in ([], [("f0", "yes")], [("f2", "no"), ("f6", "yes")], [("f8", "no")]):
+        check_answer(factors[-1], seen, visit_every_world(factors, factors[-1], seen))
 
 
 def test_long_chain_stays_exact():
-    tables, warning = compile_network([[]] + [[at] for at in range(2999)])
+    factors = yes_or_no_network([[]] + [[at] for at in range(2999)])
+    warning = compile_network(factors, factors[-1]).stderr
     yes = Fraction(1)
-    for table in tables[1:]:
-        yes = yes * table[("yes",)]["yes"] + (1 - yes) * table[("no",)]["yes"]
-    assert answer({"f0": "yes"}) == [1 - yes, yes]
+    for factor in factors[1:]:
+        yes = yes * factor.rows[("yes",)][1] + (1 - yes) * factor.rows[("no",)][1]
+    check_answer(factors[-1], [("f0", "yes")], [1 - yes, yes])
     assert warning == "", warning
 
 
 def test_tangled_network_compiles_with_a_warning():
-    tables, warning = compile_network(grid(13))
+    factors = yes_or_no_network(grid(13))
+    warning = compile_network(factors, factors[-1]).stderr
     assert "too large for a phone" in warning, warning
-    row = tables[-1][("yes", "no")]
-    assert answer({"f167": "yes", "f155": "no"}) == [row["no"], row["yes"]]
+    check_answer(factors[-1], [("f167", "yes"), ("f155", "no")], factors[-1].rows[("yes", "no")])
 
 
+test_drawn_networks_match_every_world()
 test_small_grid_matches_every_world()
 test_long_chain_stays_exact()
 test_tangled_network_compiles_with_a_warning()
