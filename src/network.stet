@@ -11,8 +11,12 @@ pub data Network { factors: List<Factor>, tables: List<Table>, target: Size }
       every cause in own.causes { cause < factor }
     }
 
-// The order has every factor but the target, once each.
 pub spec fn Network.is_elimination_order(self, order: [Size]) -> Bool {
-  (every at, factor in order { factor < @factors.size and not order[..at].has(factor) })
-    and every factor in 0..@factors.size { order.has(factor) == (factor != @target) }
+  lists_all_but(order, @factors.size, @target)
+}
+
+// The order has each of `count` factors but the target, once each.
+pub spec fn lists_all_but(order: [Size], count: Int, target: Int) -> Bool {
+  (every at, factor in order { factor < count and not order[..at].has(factor) })
+    and every factor in 0..count { order.has(factor) == (factor != target) }
 }

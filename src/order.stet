@@ -1,6 +1,6 @@
 // Chooses the order in which factors are eliminated. Finding the best is NP-hard, so this tries
 // several greedy rules on the network's graph, and keeps the order whose tables are smallest.
-import ./network { Network }
+import ./network { Network, lists_all_but }
 
 // How to pick the next factor. Eliminating one makes a table over it and its neighbors, and so
 // links those neighbors to each other.
@@ -17,19 +17,29 @@ pub data Plan { rule: Rule, order: List<Size>, entries: F64 }
 pub fn choose(network: Network) -> Plan {
   claim network.is_elimination_order(result.order)
 
-  plans = Rule.all.map(rule => follow(rule, network))
+  state_counts: List<Size> = network.factors.map(factor => factor.states.size)
+  best_plan(Graph.of(state_counts, network.tables.map(own => own.causes)), network.target)
+}
+
+fn best_plan(graph: Graph, target: Size) -> Plan {
+  proved require target < graph.state_counts.size
+  claim lists_all_but(result.order, graph.state_counts.size, target)
+
+  plans = Rule.all.map(rule => follow(rule, graph, target))
   plans.min_by(plan => plan.entries) else panic("there's at least one rule")
 }
 
-fn follow(rule: Rule, network: Network) -> Plan {
-  claim network.is_elimination_order(result.order)
+fn follow(rule: Rule, start: Graph, target: Size) -> Plan {
+  proved require target < start.state_counts.size
+  claim lists_all_but(result.order, start.state_counts.size, target)
 
-  var graph = Graph.of(network), order = List<Size>(), entries = 0.0
-  var costs = List.filled_by(network.factors.size, factor => graph.cost(rule, factor))
-  var remaining = List.filled_by(network.factors.size, factor => Size(factor))
-  _ = remaining.remove(network.target)
+  count = start.state_counts.size
+  var graph = copy start, order = List<Size>(), entries = 0.0
+  var costs = List.filled_by(count, factor => graph.cost(rule, factor))
+  var remaining = List.filled_by(count, factor => Size(factor))
+  _ = remaining.remove(target)
   while remaining.find_min_by(factor => costs[factor]) is some(cheapest) {
-    invariant network.is_elimination_order(order + remaining)
+    invariant lists_all_but(order + remaining, count, target)
 
     factor = remaining.remove(cheapest)
     order.push(factor)
@@ -43,14 +53,16 @@ fn follow(rule: Rule, network: Network) -> Plan {
 // Two factors are neighbors if they're in some table together.
 type Graph { state_counts: List<F64>, neighbors: List<Set<Size>> }
 
-fn Graph.of(network: Network) -> Graph {
+fn Graph.of(state_counts: [Size], causes: [List<Size>]) -> Graph {
+  claim result.state_counts.size == state_counts.size
+
   var graph = Graph {
-    state_counts: network.factors.map(factor => F64(factor.states.size)),
-    neighbors: network.factors.map(_ => Set<Size>()),
+    state_counts: state_counts.map(count => F64(count)),
+    neighbors: state_counts.map(_ => Set<Size>()),
   }
 
-  for factor, own in network.tables {
-    for (a, b) in graph.missing_links(own.causes + [factor]) { graph.link(a, b) }
+  for factor, own in causes {
+    for (a, b) in graph.missing_links(own + [factor]) { graph.link(a, b) }
   }
 
   graph

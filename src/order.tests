@@ -1,29 +1,16 @@
 import random
-import ./factors { Factor }
-import ./tables { Table }
+import ./network_file
 
-// Only the shape matters here, so the tables have no rows.
-fn shaped(
-  count: Size,
-  target: Size,
-  states: fn(Size) -> Size,
-  causes: fn(Size) -> List<Size>,
-) -> Network {
-  Network {
-    factors: List.filled_by(count, at => Factor {
-      name: "f{at}",
-      states: List.filled_by(states(at), state => "s{state}"),
-    }),
-    tables: List.filled_by(count, at => Table.of(causes(at), Map())),
-    target,
-  }
+fn shaped(count: Size, states: fn(Size) -> Size, causes: fn(Size) -> List<Size>) -> Graph {
+  Graph.of(List.filled_by(count, at => states(at)), List.filled_by(count, at => causes(at)))
 }
 
-fn tangle(seed: u64) -> Network {
+const tangle_target = 13
+
+fn tangle(seed: u64) -> Graph {
   var sizes = random.new(seed), links = random.new(~seed)
   shaped(
     14,
-    13,
     _ => 2 + sizes.below(5),
     at => {
       List.filled_by(at, cause => Size(cause)).filter(_ => links.below(4) == 0)
@@ -32,31 +19,47 @@ fn tangle(seed: u64) -> Network {
 }
 
 test "a chain is eliminated from its ends toward the target" {
-  chain = shaped(5, 2, _ => 2, at => if at == 0 { [] } else { [at - 1] })
-  expect choose(chain) == Plan { rule: :min_fill, order: [0, 1, 4, 3], entries: 16.0 }
+  chain = shaped(5, _ => 2, at => if at == 0 { [] } else { [at - 1] })
+  expect best_plan(chain, 2) == Plan { rule: :min_fill, order: [0, 1, 4, 3], entries: 16.0 }
+}
+
+test "a network's plan comes from its causes, its numbers of states and its target" {
+  file = """
+    factor rain: low normal high
+      0.3 0.5 0.2
+    factor pests given rain: few many
+      low: 0 1
+      normal: 0.5 0.5
+      high: 1 0
+    factor yield given pests: poor good
+      few: 0 1
+      many: 1 0
+    ask rain
+    """
+  expect choose(network_file.parse(file).network)
+    == Plan { rule: :min_fill, order: [2, 1], entries: 2.0 * 2.0 + 2.0 * 3.0 }
 }
 
 test "a cause of many effects goes after them" {
   count = each(10, 200)
-  plan = choose(shaped(count, 1, _ => 2, at => if at == 0 { [] } else { [0] }))
+  plan = best_plan(shaped(count, _ => 2, at => if at == 0 { [] } else { [0] }), 1)
   expect plan.order.last() == 0 and plan.entries == F64(4 * (count - 1))
 }
 
 test "each rule beats the others on some network" {
   rule = each(Rule.all)
   expect any seed in 0..100 {
-    network = tangle(u64(seed))
-    plan = choose(network)
+    graph = tangle(u64(seed))
+    plan = best_plan(graph, tangle_target)
     plan.rule == rule
-      and Rule.all.count(other => follow(other, network).entries <= plan.entries) == 1
+      and Rule.all.count(other => follow(other, graph, tangle_target).entries <= plan.entries) == 1
   }
 }
 
 test "each choice is the cheapest when the costs are worked out afresh" (seed: u64, rule: Rule) {
-  network = tangle(seed)
-  order = follow(rule, network).order
+  var graph = tangle(seed)
+  order = follow(rule, graph, tangle_target).order
   expect order.sorted() == List.filled_by(13, factor => Size(factor))
-  var graph = Graph.of(network)
   for at, factor in order {
     expect order[at..].min_by(other => graph.cost(rule, other)) == factor
     _ = graph.eliminate(factor)
