@@ -1,8 +1,10 @@
 // Reads the file that an agronomist writes. README.md describes it.
+part proofs/network_file
+
 import ./factors { Factor, Observation, find_factor, parse_factor, parse_observation }
 import ./fraction { Fraction }
 import ./lines { Line, Mistake, Refusal, content_lines, cut_word }
-import ./network { Network }
+import ./network { Network, are_whole, has_every_row, is_label }
 import ./tables { Row, Table }
 
 pub data Case { name: Text, seen: List<Observation> }
@@ -15,6 +17,8 @@ type Draft {
   target: Size? = none,
   cases: List<Case> = [],
 }
+  claim are_whole(@tables, @factors)
+  claim if @target is some(target) { target < @factors.size }
 
 pub fn parse(file: Str) -> NetworkFile {
   all_lines = content_lines(file)
@@ -39,16 +43,15 @@ pub fn parse(file: Str) -> NetworkFile {
   }
 
   target = draft.target else fail Refusal { line: none, message: "there's no line `ask FACTOR`" }
-  NetworkFile {
-    network: Network { factors: draft.factors, tables: draft.tables, target },
-    cases: draft.cases,
-  }
+  NetworkFile { network: Network(draft.factors, draft.tables, target), cases: draft.cases }
 }
 
 fn Draft.add_factor(edit self, heading: Line, row_lines: [Line]) {
   (factor, causes) = heading.blame(() => @parse_heading(heading.text))
   var rows = Map<List<Size>, Row>()
   for line in row_lines {
+    invariant every _, row in rows { row.chances.size == factor.states.size }
+
     (given, row) = line.blame(() => @parse_row(line.text, factor, causes))
     if rows.put(given, row) is not none {
       fail line.refusal("{factor.name} already has a {@row_name(causes, given)}")
@@ -59,12 +62,18 @@ fn Draft.add_factor(edit self, heading: Line, row_lines: [Line]) {
     fail heading.refusal("{factor.name} needs an indented {@row_name(causes, given)}")
   }
 
+  own = Table.of(causes, rows)
+  proof one_more_is_whole(@tables, @factors, own, factor)
   @factors.push(factor)
-  @tables.push(Table.of(causes, rows))
+  @tables.push(own)
 }
 
 // Reads a heading such as "pests given rainfall: few many", and returns its factor and causes.
 fn Draft.parse_heading(self, text: Str) -> (Factor, List<Size>) {
+  claim if succeeds {
+    every cause in result.1 { cause < @factors.size }
+  }
+
   usage = Mistake {
     message: "expected `factor NAME: STATES` or `factor NAME given CAUSES: STATES`",
   }
@@ -91,6 +100,8 @@ fn Draft.parse_heading(self, text: Str) -> (Factor, List<Size>) {
 
 // Reads a row such as "low sandy: 0.6 0.4", and returns its causes' states and its chances.
 fn Draft.parse_row(self, text: Str, factor: Factor, causes: [Size]) -> (List<Size>, Row) {
+  claim if succeeds { result.1.chances.size == factor.states.size }
+
   (label, numbers) = if text.cut(':') is (left, some(right)) { (left, right) } else { ("", text) }
   states = label.words().list()
   if states.size != causes.size {
@@ -123,8 +134,20 @@ fn parse_chances(numbers: Str, factor: Factor) -> Row {
 
 // Counts through the combinations of the causes' states, and returns the first that has no row.
 fn Draft.missing_row(self, causes: [Size], rows: Map<List<Size>, Row>) -> List<Size>? {
+  proved require every cause in causes { cause < @factors.size }
+  claim if result is some(label) {
+    is_label(label, causes, @factors) and not rows.has(label)
+  } else {
+    has_every_row(rows, causes, @factors)
+  }
+
   var given = List<Size>.filled(causes.size, 0)
   while rows.has(given) {
+    invariant is_label(given, causes, @factors)
+    invariant every label: List<Size> {
+      if is_label(label, causes, @factors) and comes_before(label, given) { rows.has(label) }
+    }
+
     if not @advance(edit given, causes) { return none }
   }
 
@@ -133,10 +156,42 @@ fn Draft.missing_row(self, causes: [Size], rows: Map<List<Size>, Row>) -> List<S
 
 // Moves to the next combination, as an odometer does. Returns false if that was the last.
 fn Draft.advance(self, edit given: [Size], causes: [Size]) -> Bool {
+  proved require is_label(given, causes, @factors)
+  claim is_label(given, causes, @factors)
+
+  // No combination is skipped.
+  claim every label: List<Size> {
+    if is_label(label, causes, @factors) and (not result or comes_before(label, given)) {
+      label == old given or comes_before(label, old given)
+    }
+  }
+
   for at, cause in reverse causes {
+    invariant given.size == causes.size and given[..at] == (old given)[..at]
+    invariant every later in at..causes.size {
+      given[later] == 0 and (old given)[later] + 1 == @factors[causes[later]].states.size
+    }
+
     given[at] += 1
-    if given[at] < @factors[cause].states.size { return true }
+    if given[at] < @factors[cause].states.size {
+      prove every label: List<Size> {
+        if is_label(label, causes, @factors) and comes_before(label, given) {
+          label == old given or comes_before(label, old given)
+        }
+      } by {
+        first_difference(label, old given)
+      }
+
+      return true
+    }
+
     given[at] = 0
+  }
+
+  prove every label: List<Size> {
+    if is_label(label, causes, @factors) { label == old given or comes_before(label, old given) }
+  } by {
+    first_difference(label, old given)
   }
 
   false
