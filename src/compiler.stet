@@ -5,11 +5,12 @@ part proofs/compiler
 import big { Nat }
 import ./builder { Builder }
 import ./factors { Observation }
-import ./meaning { World, first_world, state_count, states_of, weights_by_state, world_weight }
+import ./meaning { World, first_world, state_count, states_of }
 import ./network { Network }
 import ./potential { Potential, combine, sum_out, sums_out }
 import ./program { Program }
 import ./prune { prune }
+import ./scaling { weights_by_state, world_weight }
 import ./steps { Register, Run, run_of }
 import ./sums { PartialSum }
 

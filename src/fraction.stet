@@ -1,9 +1,14 @@
 // Exact fractions of any size, which are never negative.
 import big { Nat }
 import system
+import ./ratio { Ratio }
 
 pub type Fraction { pub readonly numerator: Nat, pub readonly denominator: Nat }
   claim @denominator.value() > 0
+
+pub spec fn Fraction.ratio(self) -> Ratio {
+  Ratio { part: @numerator.value(), whole: @denominator.value() }
+}
 
 // The fraction equals `part / whole`.
 pub spec fn Fraction.is_ratio(self, part: Int, whole: Int) -> Bool {

@@ -1,16 +1,15 @@
 // What a user can rely on, from a network's tables to the answer. Nothing here runs.
 //
-// These cover the calls that return. `compile` would panic on a table that lacks a row or a chance,
-// but network_file refuses those first, which is only tested.
+// These cover the calls that return.
 part proofs/guarantees
 
 import ./compiler { compile }
 import ./factors { Observation }
-import ./meaning {
-  World, first_world, state_count, states_of, sum_of_worlds, table_weight, weight, world_weight,
-}
+import ./meaning { World, chance_of, first_world, state_count, states_of }
 import ./network { Network }
 import ./program { Answer }
+import ./ratio { Ratio }
+import ./scaling { scale_of, sum_of_worlds, table_weight, weight, world_weight }
 import ./sums
 import ./tables { Table }
 
@@ -21,7 +20,35 @@ pub proof fn answers_are_exact(network: Network, order: [Size], seen: List<Obser
     is_exact(answer, network, seen)
   }
 
-  sums.every_state_is_summed(network, seen, network.target)
+  if compile(network, order) returns program and program.answer(seen) returns answer {
+    shares_are_exact(answer, network, seen)
+  }
+}
+
+// A factor that wasn't observed is summed over all of its states.
+pub proof fn unobserved_is_summed(network: Network, seen: [Observation], factor: Size) {
+  require factor < network.factors.size
+
+  spec by_state = states_of(network, factor)
+    .map(state => chance_of(network, seen + [Observation { factor, state }]))
+  claim chance_of(network, seen).equals(Ratio.total(by_state))
+
+  weights = scaling.weights_by_state(network, seen, factor)
+  sums.every_state_is_summed(network, seen, factor)
+  scaling.weight_is_scaled_chance(network, seen)
+  prove every at, term in by_state { term.equals(scaling.unscaled(network, weights[at])) } by {
+    scaling.weight_is_scaled_chance(
+      network,
+      seen + [Observation { factor, state: states_of(network, factor)[at] }],
+    )
+  }
+
+  ratio.total_over_common_whole(by_state, weights, scale_of(network, network.factors.size))
+  ratio.equals_both(
+    chance_of(network, seen),
+    Ratio.total(by_state),
+    scaling.unscaled(network, weights.sum()),
+  )
 }
 
 // Nobody is told that a field which could exist is impossible, or given chances for one that can't.
@@ -41,10 +68,10 @@ pub proof fn impossible_when_no_world_fits(
 }
 
 pub spec fn is_exact(answer: Answer, network: Network, seen: [Observation]) -> Bool {
-  :chances(chances) = answer else return weight(network, seen) == 0
+  :chances(chances) = answer else return chance_of(network, seen).equals(Ratio.of(0))
   chances.size == state_count(network, network.target) and every state, chance in chances {
     outcome = Observation { factor: network.target, state }
-    chance.is_ratio(weight(network, seen + [outcome]), weight(network, seen))
+    chance.ratio().equals(chance_of(network, seen + [outcome]).over(chance_of(network, seen)))
   }
 }
 

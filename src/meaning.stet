@@ -1,7 +1,8 @@
 // What a network's tables mean, for claims to use. This is the textbook definition, which visits
-// every world, and knows nothing of elimination.
+// every world, works in fractions, and knows nothing of elimination or of scales.
 import ./factors { Observation, allows }
-import ./network { Network }
+import ./network { Network, is_label }
+import ./ratio { Ratio }
 import ./tables { Table }
 
 // One way that things could be: a state for each factor.
@@ -38,47 +39,54 @@ pub spec fn World.fits(self, network: Network) -> Bool {
 // The states of a table's causes, which pick one of its rows.
 pub spec fn World.row_label(self, own: Table) -> [Size] { own.causes.map(cause => @state(cause)) }
 
-// The chance that a factor's table gives to its state in this world, times the table's scale.
-pub spec fn table_weight(own: Table, factor: Int, world: World) -> Int {
-  claim result >= 0
-
-  row = own.rows.get(world.row_label(own)) else return 0
-  chance = row.chances.get(world.state(factor)) else return 0
-  chance.numerator.value() * own.scale.value() / chance.denominator.value()
+// The chance that a factor's table gives to its state in this world, as the table has it.
+pub spec fn World.entry(self, network: Network, factor: Int) -> Ratio {
+  own = network.tables.get(factor) else return Ratio.of(0)
+  row = own.rows.get(@row_label(own)) else return Ratio.of(0)
+  chance = row.chances.get(@state(factor)) else return Ratio.of(0)
+  chance.ratio()
 }
 
-// The product of the first `count` tables' weights, or 0 if an observation rules the world out.
-pub spec fn world_weight(network: Network, seen: [Observation], world: World, count: Int) -> Int {
-  claim result >= 0
+// `entry` never has to make up a zero for one of the network's own worlds.
+pub proof fn no_entry_is_missing(network: Network, factor: Int, world: World) {
+  require world.fits(network), 0 <= factor < network.factors.size
 
-  if count <= 0 { return 1 }
+  spec own = network.tables[factor]
+  claim own.rows.get(world.row_label(own)) is some(row)
+    and row.chances.size == state_count(network, factor)
+
+  prove is_label(world.row_label(own), own.causes, network.factors)
+}
+
+// The product of the first `count` tables' entries, or 0 if an observation rules the world out.
+pub spec fn world_chance(network: Network, seen: [Observation], world: World, count: Int) -> Ratio {
+  if count <= 0 { return Ratio.of(1) }
   factor = count - 1
-  own = network.tables.get(factor) else return 0
-  if not allows(seen, factor, world.state(factor)) { return 0 }
-  world_weight(network, seen, world, factor) * table_weight(own, factor, world)
+  if not allows(seen, factor, world.state(factor)) { return Ratio.of(0) }
+  world_chance(network, seen, world, factor).times(world.entry(network, factor))
 }
 
-// Tries every state of each of the first `count` factors, and adds up those worlds' weights.
-pub spec fn sum_of_worlds(network: Network, seen: [Observation], world: World, count: Int) -> Int {
-  claim result >= 0
-
+// Tries every state of each of the first `count` factors, and adds up those worlds' chances.
+pub spec fn sum_of_chances(
+  network: Network,
+  seen: [Observation],
+  world: World,
+  count: Int,
+) -> Ratio {
   if count <= 0 {
-    return world_weight(network, seen, world, network.factors.size)
+    return world_chance(network, seen, world, network.factors.size)
   }
 
   factor = count - 1
-  states_of(network, factor)
-    .sum(state => sum_of_worlds(network, seen, world.with_state(factor, state), factor))
+  Ratio.total(
+    states_of(network, factor)
+      .map(state => sum_of_chances(network, seen, world.with_state(factor, state), factor))
+  )
 }
 
 pub spec fn first_world(network: Network) -> World { World { states: network.factors.map(_ => 0) } }
 
-// The chance of making these observations, times every table's scale.
-pub spec fn weight(network: Network, seen: [Observation]) -> Int {
-  sum_of_worlds(network, seen, first_world(network), network.factors.size)
-}
-
-// The weight of the observations together with each state of a factor, in turn.
-pub spec fn weights_by_state(network: Network, seen: [Observation], factor: Size) -> [Int] {
-  states_of(network, factor).map(state => weight(network, seen + [Observation { factor, state }]))
+// The chance of making these observations.
+pub spec fn chance_of(network: Network, seen: [Observation]) -> Ratio {
+  sum_of_chances(network, seen, first_world(network), network.factors.size)
 }

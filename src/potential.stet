@@ -3,8 +3,9 @@
 import big { Nat }
 import ./builder { Builder }
 import ./factors { allows }
-import ./meaning { World, table_weight }
+import ./meaning { World }
 import ./network { Network }
+import ./scaling { table_weight }
 import ./steps { Operator, Register, Run }
 
 pub type Potential = leaf(Register) | split(factor: Size, branches: List<Potential>)

@@ -1,9 +1,8 @@
 // Facts about sums over worlds. The main one is that the factors can be summed in any order.
 import ./factors { Observation }
-import ./meaning {
-  World, first_world, state_count, states_of, sum_of_worlds, weight, weights_by_state, world_weight,
-}
+import ./meaning { World, first_world, state_count, states_of }
 import ./network { Network }
+import ./scaling { sum_of_worlds, weight, weights_by_state, world_weight }
 
 // Leaving a factor unobserved is the same as adding up what each of its states would give.
 pub proof fn every_state_is_summed(network: Network, seen: [Observation], factor: Size) {

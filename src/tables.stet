@@ -2,24 +2,16 @@
 // chance for each state of the table's own factor.
 import big { Nat }
 import ./fraction { Fraction }
+import ./ratio { Ratio }
 
-spec data Sum { part: Int, whole: Int }
-
-// Adds up fractions as at school, with nothing canceled.
-spec fn school_sum(chances: [Fraction]) -> Sum {
+pub spec fn school_sum(chances: [Fraction]) -> Ratio {
   claim result.whole > 0
 
-  last = chances.last() else return Sum { part: 0, whole: 1 }
-  rest = school_sum(chances[..chances.size - 1])
-  Sum {
-    part: rest.part * last.denominator.value() + last.numerator.value() * rest.whole,
-    whole: rest.whole * last.denominator.value(),
-  }
+  last = chances.last() else return Ratio.of(0)
+  school_sum(chances[..chances.size - 1]).plus(last.ratio())
 }
 
-pub spec fn totals_one(chances: [Fraction]) -> Bool {
-  school_sum(chances).part == school_sum(chances).whole
-}
+pub spec fn totals_one(chances: [Fraction]) -> Bool { school_sum(chances).equals(Ratio.of(1)) }
 
 pub type Row { pub readonly chances: List<Fraction> }
   // Every row of every table totals exactly one.

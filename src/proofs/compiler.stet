@@ -235,7 +235,7 @@ proof fn outputs_are_weights(
   sum = PartialSum { network, seen, gone: order }
   prove every state, output in whole.outputs {
     run.value(output)
-      == meaning.weight(network, seen + [Observation { factor: network.target, state }])
+      == scaling.weight(network, seen + [Observation { factor: network.target, state }])
   } by {
     world = first_world(network).with_state(network.target, state)
     prove world.fits(network)

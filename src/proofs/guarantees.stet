@@ -1,5 +1,33 @@
-// Why observations have no weight exactly when no world that has them could happen.
+// Why shares of the weights are chances, and why observations have no weight exactly when no world
+// that has them could happen.
 part of guarantees
+
+proof fn shares_are_exact(answer: Answer, network: Network, seen: [Observation]) {
+  require answer.shares_out(scaling.weights_by_state(network, seen, network.target))
+  claim is_exact(answer, network, seen)
+
+  sums.every_state_is_summed(network, seen, network.target)
+  scaling.weight_is_scaled_chance(network, seen)
+  if answer is :chances(chances) {
+    prove every state, chance in chances {
+      outcome = Observation { factor: network.target, state }
+      chance.ratio().equals(chance_of(network, seen + [outcome]).over(chance_of(network, seen)))
+    } by {
+      both = seen + [Observation { factor: network.target, state }]
+      share = Ratio { part: weight(network, both), whole: weight(network, seen) }
+      (above, below) = (chance_of(network, both), chance_of(network, seen))
+      scaling.weight_is_scaled_chance(network, both)
+      ratio.common_whole_cancels(
+        above,
+        below,
+        share.part,
+        share.whole,
+        scale_of(network, network.factors.size),
+      )
+      ratio.equals_both(chance.ratio(), above.over(below), share)
+    }
+  }
+}
 
 proof fn weight_is_zero_only_then(network: Network, seen: [Observation]) {
   require every observation in seen { observation.factor < network.factors.size }
