@@ -3,6 +3,7 @@
 // These cover the calls that return.
 part proofs/guarantees
 
+import ./certainty
 import ./compiler { compile }
 import ./factors { Observation }
 import ./meaning { World, chance_of, first_world, state_count, states_of }
@@ -49,6 +50,19 @@ pub proof fn unobserved_is_summed(network: Network, seen: [Observation], factor:
     Ratio.total(by_state),
     scaling.unscaled(network, weights.sum()),
   )
+}
+
+// The chances of all the worlds total one, so a field that nobody has visited always has an answer.
+pub proof fn nothing_observed_is_possible(network: Network, order: [Size]) {
+  require network.is_elimination_order(order)
+  claim chance_of(network, []).equals(Ratio.of(1))
+  claim if compile(network, order) returns program and program.answer([]) returns answer {
+    answer is not :impossible
+  }
+
+  certainty.nothing_observed_is_certain(network)
+  scaling.weight_is_scaled_chance(network, [])
+  sums.every_state_is_summed(network, [], network.target)
 }
 
 // Nobody is told that a field which could exist is impossible, or given chances for one that can't.

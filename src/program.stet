@@ -2,7 +2,9 @@
 import big { Nat }
 import ./factors { Factor, Observation }
 import ./fraction { Fraction }
+import ./ratio
 import ./steps { Register, Step, evaluate, run_of }
+import ./tables { totals_one }
 
 // There's an output for each state of the target, which holds that state's weight.
 pub data Program { factors: List<Factor>, target: Size, steps: List<Step>, outputs: List<Register> }
@@ -30,10 +32,22 @@ pub spec fn Program.weights(self, seen: [Observation]) -> [Int] {
 
 pub fn Program.answer(self, seen: [Observation]) -> Answer {
   claim result.shares_out(@weights(seen))
+  claim if result is :chances(chances) { totals_one(chances) }
 
   registers = evaluate(@steps, seen)
   weights = @outputs.map(output => registers[output])
-  share_out(weights)
+  answer = share_out(weights)
+  proof shares_total_one(answer, @weights(seen))
+  answer
+}
+
+proof fn shares_total_one(answer: Answer, weights: [Int]) {
+  require answer.shares_out(weights)
+  claim if answer is :chances(chances) { totals_one(chances) }
+
+  if answer is :chances(chances) {
+    ratio.total_over_common_whole(chances.map(chance => chance.ratio()), weights, weights.sum())
+  }
 }
 
 fn share_out(weights: [Nat]) -> Answer {

@@ -25,7 +25,7 @@ pub spec data PartialSum { network: Network, seen: List<Observation>, gone: List
 
 pub spec fn PartialSum.at(self, world: World) -> Int { @below(@network.factors.size, world) }
 
-spec fn PartialSum.below(self, count: Int, world: World) -> Int {
+pub spec fn PartialSum.below(self, count: Int, world: World) -> Int {
   if count <= 0 {
     return world_weight(@network, @seen, world, @network.factors.size)
   }
@@ -126,7 +126,13 @@ proof fn not_reached(sum: PartialSum, factor: Int, count: Int, world: World) {
   }
 }
 
-proof fn all_gone(sum: PartialSum, count: Int, world: World) {
+pub proof fn none_gone(sum: PartialSum, count: Int, world: World) {
+  require sum.gone.size == 0
+  claim sum.below(count, world)
+    == world_weight(sum.network, sum.seen, world, sum.network.factors.size)
+}
+
+pub proof fn all_gone(sum: PartialSum, count: Int, world: World) {
   require every factor in 0..count { sum.gone.has(factor) }
   claim sum.below(count, world) == sum_of_worlds(sum.network, sum.seen, world, count)
 

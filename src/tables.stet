@@ -5,7 +5,7 @@ import ./fraction { Fraction }
 import ./ratio { Ratio }
 
 pub spec fn school_sum(chances: [Fraction]) -> Ratio {
-  claim result.whole > 0
+  claim result.whole > 0 and result == Ratio.total(chances.map(chance => chance.ratio()))
 
   last = chances.last() else return Ratio.of(0)
   school_sum(chances[..chances.size - 1]).plus(last.ratio())
