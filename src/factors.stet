@@ -49,6 +49,13 @@ pub fn Factor.find_state(self, name: Str) -> Size {
 
 // Reads a word such as rainfall=low.
 pub fn parse_observation(factors: [Factor], word: Str) -> Observation {
+  // Nothing but a factor's own name and one of its states is taken as an observation of it.
+  claim if succeeds {
+    factors.get(result.factor) is some(found)
+      and found.states.get(result.state) is some(named)
+      and word == found.name + "=" + named
+  }
+
   (name, some(state)) = word.cut('=')
     else fail Mistake { message: "expected FACTOR=STATE, but found `{word}`" }
   factor = find_factor(factors, name)

@@ -1,6 +1,7 @@
 // Exact fractions of any size, which are never negative.
 import big { Nat }
 import system
+import ./notation { decimal_value, written_value }
 import ./ratio { Ratio }
 
 pub type Fraction { pub readonly numerator: Nat, pub readonly denominator: Nat }
@@ -13,6 +14,10 @@ pub spec fn Fraction.ratio(self) -> Ratio {
 // The fraction equals `part / whole`.
 pub spec fn Fraction.is_ratio(self, part: Int, whole: Int) -> Bool {
   whole > 0 and @numerator.value() * whole == part * @denominator.value()
+}
+
+pub spec fn Fraction.is_written_as(self, text: [u8]) -> Bool {
+  written_value(text) is some(value) and @ratio().equals(value)
 }
 
 // Returns `part / whole` in lowest terms, or none if `whole` is zero.
@@ -60,6 +65,9 @@ pub fn Fraction.scaled(self, scale: Nat) -> Nat {
 
 // Reads a number such as 1, 0.25, 25% or 1/4, without rounding it.
 pub fn Fraction.parse(text: Str) -> Fraction? {
+  claim (result is none) == (written_value(text) is none)
+  claim if result is some(fraction) { fraction.is_written_as(text) }
+
   if text.cut('/') is (above, some(below)) {
     return Fraction.of(try parse_whole(above), try parse_whole(below))
   }
@@ -73,10 +81,20 @@ pub fn parse_whole(digits: Str) -> Nat? { Nat.parse_decimal(digits, system.no_li
 
 // Reads a decimal, and moves its point `shift` places to the left.
 fn parse_decimal(text: Str, shift: u8) -> Fraction? {
+  claim (result is none) == (decimal_value(text) is none)
+  claim if result is some(fraction) and decimal_value(text) is some(value) {
+    fraction.is_ratio(value.part, value.whole * pow10(shift))
+  }
+
   (whole, after_point) = text.cut('.')
   places = after_point else ""
+  proof notation.without_the_point(whole, places)
+  proof pow10_of_sum(places.size, shift)
+  proof power_of_ten(places.size + shift)
   Fraction.of(try parse_whole("{whole}{places}"), Nat.from_u64(10).pow(places.size + shift))
 }
+
+proof fn power_of_ten(places: Int) { claim big.power(10, places) == pow10(places) }
 
 fn exact_quotient(multiple: Nat, divisor: Nat) -> Nat {
   claim result.value() * divisor.value() == multiple.value()

@@ -117,6 +117,12 @@ fn Draft.parse_row(self, text: Str, factor: Factor, causes: [Size]) -> (List<Siz
 }
 
 fn parse_chances(numbers: Str, factor: Factor) -> Row {
+  // A row has a chance for each word, which is exactly what that word says.
+  claim if succeeds {
+    result.chances.size == numbers.word_list().size
+      and every at, chance in result.chances { chance.is_written_as(numbers.word_list()[at]) }
+  }
+
   chances = numbers.words().map(word => {
     Fraction.parse(word)
       else fail Mistake { message: "`{word}` isn't a chance, such as 0.25, 25% or 1/4" }
