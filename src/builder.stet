@@ -1,22 +1,35 @@
 // Writes a program's steps, and leaves out those that a phone wouldn't need to do.
 import big { Nat }
+import ./factors { Factor }
 import ./steps { Operator, Register, Run, Step }
 
-pub type Builder { pub readonly steps: List<Step>, registers: Map<Step, Register> }
+pub type Builder {
+  pub readonly factors: List<Factor>,
+  pub readonly steps: List<Step>,
+  registers: Map<Step, Register>,
+}
   claim every step, register in @registers { @steps.get(register) == step }
+  claim every at, step in @steps { step.earliest_position() <= at and step.is_about(@factors) }
 
-pub fn Builder.new() -> Builder { Builder { steps: [], registers: Map() } }
+pub fn Builder.new(factors: [Factor]) -> Builder {
+  Builder { factors, steps: [], registers: Map() }
+}
 
 // Whatever was true of the earlier registers still is.
 pub spec fn Builder.extends(self, earlier: Builder) -> Bool {
-  every run: Run {
+  @factors == earlier.factors and @steps.size >= earlier.steps.size and every run: Run {
     if run.follows(@steps) { run.follows(earlier.steps) }
   }
 }
 
+pub spec fn Builder.has_states(self, factor: Size, count: Size) -> Bool {
+  factor < @factors.size and count == @factors[factor].states.size
+}
+
 // Adds the step, unless the program has it already.
 pub fn Builder.emit(edit self, step: Step) -> Register {
-  claim @extends(old self)
+  proved require step.earliest_position() <= @steps.size, step.is_about(@factors)
+  claim @extends(old self) and result < @steps.size
   claim every run: Run {
     if run.follows(@steps) { run.value(result) == run.result_of(step) }
   }
@@ -30,7 +43,8 @@ pub fn Builder.emit(edit self, step: Step) -> Register {
 
 // Returns a register that holds the sum or the product of two others.
 pub fn Builder.apply(edit self, operator: Operator, a: Register, b: Register) -> Register {
-  claim @extends(old self)
+  proved require a < @steps.size, b < @steps.size
+  claim @extends(old self) and result < @steps.size
   claim every run: Run {
     if run.follows(@steps) {
       run.value(result) == operator.exact(run.value(a), run.value(b))

@@ -7,16 +7,18 @@ import ./builder { Builder }
 import ./factors { Observation }
 import ./meaning { World, first_world, state_count, states_of }
 import ./network { Network }
-import ./potential { Potential, combine, sum_out, sums_out }
+import ./potential { Potential, combine, list_registers, lists_registers, sum_out, sums_out }
 import ./program { Program }
 import ./prune { prune }
 import ./scaling { weights_by_state, world_weight }
-import ./steps { Register, Run, run_of }
+import ./steps { Run, run_of }
 import ./sums { PartialSum }
 
 // The order decides the program's size, but not its answers.
 pub fn compile(network: Network, order: [Size]) -> Program {
   proved require network.is_elimination_order(order)
+  claim never panics except ["deep recursion"]
+  claim terminates
   claim result.factors == network.factors and result.target == network.target
 
   // Whatever is observed, each output is exactly the weight that the tables define.
@@ -24,11 +26,13 @@ pub fn compile(network: Network, order: [Size]) -> Program {
     result.weights(seen) == weights_by_state(network, seen, network.target)
   }
 
-  var builder = Builder()
+  var builder = Builder(network.factors)
   var potentials = first_potentials(edit builder, network)
   for at, factor in order {
     // The potentials' product is a world's weight, summed over the factors that are gone.
     invariant stand_for(potentials, builder, network, order[..at])
+    invariant builder.factors == network.factors and all_belong(potentials, builder)
+    invariant every gone in order[..at] { not any_splits_on(potentials, gone) }
 
     spec before = potentials
     spec earlier = builder
@@ -39,7 +43,15 @@ pub fn compile(network: Network, order: [Size]) -> Program {
   spec remaining = potentials
   last = multiply_all(edit builder, potentials)
   spec finished = builder
-  outputs = target_registers(last, network.target)
+  prove every other: Size {
+    if last.splits_on(other) { other == network.target }
+  } by {
+    if other >= builder.factors.size {
+      potential.splits_on_a_factor(last, builder.factors, builder.steps.size, other)
+    }
+  }
+
+  outputs = list_registers(builder, last, network.target)
   whole = Program {
     factors: network.factors,
     target: network.target,
@@ -57,12 +69,16 @@ pub fn compile(network: Network, order: [Size]) -> Program {
 }
 
 fn first_potentials(edit builder: Builder, network: Network) -> List<Potential> {
+  proved require builder.factors == network.factors
+  claim never panics except ["deep recursion"]
+  claim builder.factors == network.factors and all_belong(result, builder)
   claim stand_for(result, builder, network, [])
 
   var potentials = List<Potential>()
   for factor in 0..network.factors.size {
     // Their product is a world's weight in the tables so far, or 0 if it has been ruled out.
     invariant every world: World { weigh_factors(potentials, builder, network, world, factor) }
+    invariant builder.factors == network.factors and all_belong(potentials, builder)
 
     weights = potential.of_table(edit builder, network, factor)
     inputs = potential.of_inputs(edit builder, factor, network.factors[factor].states.size)
@@ -82,7 +98,13 @@ fn eliminate(
   factor: Size,
   count: Size,
 ) -> List<Potential> {
-  claim builder.extends(old builder)
+  proved require all_belong(potentials, builder), builder.has_states(factor, count)
+  claim never panics except ["deep recursion"]
+  claim builder.extends(old builder) and all_belong(result, builder)
+  claim every other: Size {
+    if any_splits_on(result, other) { other != factor and any_splits_on(old potentials, other) }
+  }
+
   claim every world: World {
     eliminates(builder, old potentials, factor, count, result, world)
   }
@@ -104,11 +126,13 @@ fn eliminate(
 // Returns the potentials that mention the factor, and those that don't.
 fn separate(take potentials: List<Potential>, factor: Size) -> (List<Potential>, List<Potential>) {
   claim is_split(old potentials, result.0, result.1)
-  claim every one in result.1 { one.ignores(factor) }
+  claim every one in result.1 { one.ignores(factor) and not one.splits_on(factor) }
+  claim are_among(result.0, old potentials) and are_among(result.1, old potentials)
 
   var involved = List<Potential>(), rest = List<Potential>()
   for at, one in take potentials {
     invariant is_split((old potentials)[..at], involved, rest)
+    invariant are_among(involved, old potentials) and are_among(rest, old potentials)
 
     if one.mentions(factor) { involved.push(one) } else { rest.push(one) }
   }
@@ -118,12 +142,23 @@ fn separate(take potentials: List<Potential>, factor: Size) -> (List<Potential>,
 
 // Takes the smallest potentials first, so that the product stays small for as long as it can.
 fn multiply_all(edit builder: Builder, take potentials: List<Potential>) -> Potential {
-  claim builder.extends(old builder)
+  proved require all_belong(potentials, builder)
+  claim never panics except ["deep recursion"]
+  claim builder.extends(old builder) and result.belongs_to(builder)
+  claim every factor: Size {
+    if result.splits_on(factor) { any_splits_on(old potentials, factor) }
+  }
+
   claim multiplies(builder, old potentials, result, [])
 
   var whole = Potential.leaf(builder.emit(:constant(Nat.from_u64(1))))
   while potentials.find_min_by(one => one.entry_count()) is some(smallest) {
     invariant multiplies(builder, old potentials, whole, potentials)
+    invariant builder.extends(old builder) and whole.belongs_to(builder)
+    invariant are_among(potentials, old potentials)
+    invariant every factor: Size {
+      if whole.splits_on(factor) { any_splits_on(old potentials, factor) }
+    }
 
     proof any_can_go_last(potentials, smallest)
     next = potentials.remove(smallest)
@@ -131,15 +166,4 @@ fn multiply_all(edit builder: Builder, take potentials: List<Potential>) -> Pote
   }
 
   whole
-}
-
-fn target_registers(last: Potential, target: Size) -> List<Register> {
-  claim lists_registers(result, last, target)
-
-  :split(factor, leaves) = last else panic("the target is never eliminated")
-  if factor != target { panic("every other factor has been eliminated") }
-  leaves.map(leaf => {
-    :leaf(register) = leaf else panic("every other factor has been eliminated")
-    register
-  })
 }

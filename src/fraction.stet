@@ -58,9 +58,11 @@ pub fn Fraction.common_denominator(self, scale: Nat) -> Nat {
 
 // Returns the fraction times `scale`, which has to be a multiple of its denominator.
 pub fn Fraction.scaled(self, scale: Nat) -> Nat {
+  proved require scale.value() % @denominator.value() == 0
+  claim never panics except ["deep recursion"]
   claim result.value() * @denominator.value() == @numerator.value() * scale.value()
 
-  exact_quotient(@numerator.mul(scale), @denominator)
+  @numerator.mul(exact_quotient(scale, @denominator))
 }
 
 // Reads a number such as 1, 0.25, 25% or 1/4, without rounding it.

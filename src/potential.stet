@@ -1,10 +1,12 @@
 // A potential is a table of registers, with one for each combination of some factors' states. It's
 // kept as a tree, so that two can be combined whatever order their factors are in.
+part proofs/potential
+
 import big { Nat }
 import ./builder { Builder }
-import ./factors { allows }
+import ./factors { Factor, allows }
 import ./meaning { World }
-import ./network { Network }
+import ./network { Network, is_label }
 import ./scaling { table_weight }
 import ./steps { Operator, Register, Run }
 
@@ -34,7 +36,30 @@ pub spec fn Potential.ignores(self, factor: Int) -> Bool {
   }
 }
 
+// Each leaf is one of the first `count` registers, and each split has a branch for every state.
+pub spec fn Potential.is_complete(self, factors: [Factor], count: Int) -> Bool {
+  match self {
+    :leaf(register) => register < count
+    :split(factor, branches) => factor < factors.size
+      and branches.size == factors[factor].states.size
+      and every branch in branches { branch.is_complete(factors, count) }
+  }
+}
+
+// The potential can be used with this builder, however many more steps are written.
+pub spec fn Potential.belongs_to(self, builder: Builder) -> Bool {
+  every count: Size {
+    if count >= builder.steps.size { @is_complete(builder.factors, count) }
+  }
+}
+
+pub spec fn Potential.splits_on(self, factor: Int) -> Bool {
+  :split(own, branches) = self else return false
+  own == factor or any branch in branches { branch.splits_on(factor) }
+}
+
 pub fn Potential.mentions(self, factor: Size) -> Bool {
+  claim result == @splits_on(factor)
   claim result or @ignores(factor)
 
   :split(own, branches) = self else return false
@@ -47,12 +72,29 @@ pub fn Potential.mentions(self, factor: Size) -> Bool {
 }
 
 // Every branch of a split has the same shape, so it's enough to count one.
-pub fn Potential.entry_count(self) -> Int {
-  if self is :split(_, branches) { branches.size * branches[0].entry_count() } else { 1 }
+// It's a float so that it can't overflow, and it has no effect on the answers.
+pub fn Potential.entry_count(self) -> F64 {
+  proved require any builder: Builder { @is_complete(builder.factors, builder.steps.size) }
+  claim never panics except ["deep recursion"]
+
+  if self is :split(_, branches) { F64(branches.size) * branches[0].entry_count() } else { 1.0 }
 }
 
 // Keeps just the entries in which the factor has this state.
 fn Potential.restricted(self, factor: Size, state: Size) -> Potential {
+  proved require @has_branch(factor, state)
+  claim never panics except ["deep recursion"]
+  claim if self is :leaf(_) { result is :leaf(_) }
+  claim every other: Size {
+    if result.splits_on(other) { other != factor and @splits_on(other) }
+  }
+
+  claim every factors: List<Factor> {
+    every count: Size {
+      if @is_complete(factors, count) { result.is_complete(factors, count) }
+    }
+  }
+
   claim every world: World {
     if factor < world.states.size or world.state(factor) == state {
       result.register(world) == @register(world.with_state(factor, state))
@@ -64,9 +106,50 @@ fn Potential.restricted(self, factor: Size, state: Size) -> Potential {
   :split(own, branches.map(branch => branch.restricted(factor, state)))
 }
 
+// Returns the register for each of a factor's states, once every other factor has gone.
+pub fn list_registers(builder: Builder, last: Potential, factor: Size) -> List<Register> {
+  proved require last.belongs_to(builder), factor < builder.factors.size
+  proved require every other: Size {
+    if last.splits_on(other) { other == factor }
+  }
+
+  claim never panics except ["deep recursion"]
+  claim result.size == builder.factors[factor].states.size
+  claim every register in result { register < builder.steps.size }
+  claim lists_registers(result, last, factor)
+
+  var registers = List<Register>()
+  for state in 0..builder.factors[factor].states.size {
+    invariant registers.size == state and lists_registers(registers, last, factor)
+    invariant every register in registers { register < builder.steps.size }
+
+    proof has_every_branch(last, builder.factors, builder.steps.size, factor, state)
+    entry = last.restricted(factor, state)
+    prove if entry is :split(other, _) { entry.splits_on(other) }
+    :leaf(register) = entry else panic("every other factor has gone")
+    registers.push(register)
+  }
+
+  registers
+}
+
+pub spec fn lists_registers(outputs: [Register], last: Potential, target: Size) -> Bool {
+  every world: World {
+    if outputs.get(world.state(target)) is some(output) { last.register(world) == output }
+  }
+}
+
 // Adds or multiplies two potentials, entry by entry.
 pub fn combine(edit builder: Builder, operator: Operator, a: Potential, b: Potential) -> Potential {
-  claim builder.extends(old builder)
+  proved require a.belongs_to(builder), b.belongs_to(builder)
+  decreases (if b is :leaf(_) { 0 } else { 1 }, a.node_count())
+  claim never panics except ["deep recursion"]
+  claim terminates
+  claim builder.extends(old builder) and result.belongs_to(builder)
+  claim every factor: Size {
+    if result.splits_on(factor) { a.splits_on(factor) or b.splits_on(factor) }
+  }
+
   claim every world: World { combines(builder, operator, a, b, result, world) }
 
   match a {
@@ -75,15 +158,24 @@ pub fn combine(edit builder: Builder, operator: Operator, a: Potential, b: Poten
       :leaf(builder.apply(operator, x, y))
     }
     :split(factor, branches) => {
+      prove a.is_complete(builder.factors, builder.steps.size)
       var combined = List<Potential>()
       for state, branch in branches {
         invariant builder.extends(old builder) and combined.size == state
+        invariant every one in combined { one.belongs_to(builder) }
+        invariant every one in combined {
+          every other: Size {
+            if one.splits_on(other) { a.splits_on(other) or b.splits_on(other) }
+          }
+        }
+
         invariant every world: World {
           if world.state(factor) < state {
             combines(builder, operator, a, b, combined[world.state(factor)], world)
           }
         }
 
+        proof has_every_branch(b, builder.factors, builder.steps.size, factor, state)
         combined.push(combine(edit builder, operator, branch, b.restricted(factor, state)))
       }
 
@@ -119,13 +211,24 @@ pub spec fn Potential.total(self, run: Run, world: World, factor: Int, count: In
 
 // Removes a factor that has `count` states, by adding up the entries that differ only in it.
 pub fn sum_out(edit builder: Builder, whole: Potential, factor: Size, count: Size) -> Potential {
-  claim builder.extends(old builder)
+  proved require whole.belongs_to(builder), builder.has_states(factor, count)
+  claim never panics except ["deep recursion"]
+  claim builder.extends(old builder) and result.belongs_to(builder)
+  claim every other: Size {
+    if result.splits_on(other) { other != factor and whole.splits_on(other) }
+  }
+
   claim every world: World { sums_out(builder, whole, factor, count, result, world) }
 
   var sum = Potential.leaf(builder.emit(:constant(Nat.zero())))
   for state in 0..count {
     invariant every world: World { sums_out(builder, whole, factor, state, sum, world) }
+    invariant builder.extends(old builder) and sum.belongs_to(builder)
+    invariant every other: Size {
+      if sum.splits_on(other) { other != factor and whole.splits_on(other) }
+    }
 
+    proof has_every_branch(whole, builder.factors, builder.steps.size, factor, state)
     sum = combine(edit builder, :add, sum, whole.restricted(factor, state))
   }
 
@@ -151,7 +254,8 @@ pub spec fn sums_out(
 
 // The inputs that say which of a factor's `count` states are still possible.
 pub fn of_inputs(edit builder: Builder, factor: Size, count: Size) -> Potential {
-  claim builder.extends(old builder)
+  proved require builder.has_states(factor, count)
+  claim builder.extends(old builder) and result.belongs_to(builder)
   claim every world: World {
     if world.state(factor) < count { result.is_input(builder, world, factor) }
   }
@@ -159,6 +263,7 @@ pub fn of_inputs(edit builder: Builder, factor: Size, count: Size) -> Potential 
   var leaves = List<Potential>()
   for state in 0..count {
     invariant builder.extends(old builder) and leaves.size == state
+    invariant every leaf in leaves { leaf is :leaf(register) and register < builder.steps.size }
 
     leaves.push(:leaf(builder.emit(:input(factor, state))))
   }
@@ -187,9 +292,13 @@ pub fn of_table(
   factor: Size,
   given: List<Size> = [],
 ) -> Potential {
-  proved require factor < network.tables.size
+  proved require factor < network.tables.size, builder.factors == network.factors
   spec own_table = network.tables[factor]
-  claim builder.extends(old builder)
+  proved require given.size <= own_table.causes.size,
+    is_label(given, own_table.causes[..given.size], network.factors)
+  decreases own_table.causes.size - given.size
+  claim never panics except ["deep recursion"]
+  claim builder.extends(old builder) and result.belongs_to(builder)
   claim every world: World {
     if world.fits(network) and given.is_prefix_of(world.row_label(own_table)) {
       result.is_constant(builder, world, table_weight(own_table, factor, world))
@@ -201,6 +310,7 @@ pub fn of_table(
   var branches = List<Potential>()
   for state in 0..network.factors[cause].states.size {
     invariant builder.extends(old builder) and branches.size == state
+    invariant every branch in branches { branch.belongs_to(builder) }
     invariant every world: World {
       if world.fits(network)
           and given.is_prefix_of(world.row_label(own_table))
@@ -220,8 +330,10 @@ pub fn of_table(
 }
 
 fn of_row(edit builder: Builder, network: Network, factor: Size, given: List<Size>) -> Potential {
-  proved require factor < network.tables.size
-  claim builder.extends(old builder)
+  proved require factor < network.tables.size, builder.factors == network.factors
+  proved require is_label(given, network.tables[factor].causes, network.factors)
+  claim never panics except ["deep recursion"]
+  claim builder.extends(old builder) and result.belongs_to(builder)
   claim every world: World {
     if world.fits(network) and given == world.row_label(network.tables[factor]) {
       result.is_constant(builder, world, table_weight(network.tables[factor], factor, world))
@@ -233,6 +345,7 @@ fn of_row(edit builder: Builder, network: Network, factor: Size, given: List<Siz
   var leaves = List<Potential>()
   for state in 0..network.factors[factor].states.size {
     invariant builder.extends(old builder) and leaves.size == state
+    invariant every leaf in leaves { leaf is :leaf(register) and register < builder.steps.size }
     invariant every world: World {
       if given == world.row_label(own) and world.state(factor) < state {
         leaves[world.state(factor)].is_constant(builder, world, table_weight(own, factor, world))

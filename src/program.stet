@@ -10,7 +10,7 @@ import ./tables { totals_one }
 pub data Program { factors: List<Factor>, target: Size, steps: List<Step>, outputs: List<Register> }
   where target < factors.size,
     outputs.size == factors[target].states.size,
-    every at, step in steps { step.earliest_position() <= at },
+    every at, step in steps { step.earliest_position() <= at and step.is_about(factors) },
     every output in outputs { output < steps.size }
 
 // A chance for each state of the target, unless the observations can't happen together.

@@ -5,6 +5,7 @@ import ./program { Program }
 import ./steps { Register, Run, Step, run_of }
 
 pub fn prune(program: Program) -> Program {
+  claim never panics
   claim result.factors == program.factors and result.target == program.target
   claim every seen: List<Observation> { result.weights(seen) == program.weights(seen) }
 
@@ -12,6 +13,14 @@ pub fn prune(program: Program) -> Program {
   var kept = List<Step>(), moved = List<Register?>()
   for at, step in program.steps {
     invariant moved.size == at
+    invariant every from, to in moved {
+      if to is some(register) { register < kept.size } else { not is_needed[from] }
+    }
+
+    invariant every place, one in kept {
+      one.earliest_position() <= place and one.is_about(program.factors)
+    }
+
     invariant every run: Run {
       if run.follows(kept) { agrees(run, run_of(program.steps, run.seen), moved) }
     }
@@ -36,9 +45,17 @@ spec fn agrees(run: Run, original: Run, moved: [Register?]) -> Bool {
 }
 
 fn find_needed(program: Program) -> List<Bool> {
+  claim never panics
+  claim result.size == program.steps.size and every output in program.outputs { result[output] }
+  claim operands_are_needed(program.steps, result, 0)
+
   var is_needed = List.filled(program.steps.size, false)
   for output in program.outputs { is_needed[output] = true }
   for at, step in reverse program.steps {
+    invariant is_needed.size == program.steps.size
+      and every output in program.outputs { is_needed[output] }
+    invariant operands_are_needed(program.steps, is_needed, at)
+
     if is_needed[at] and step is :apply(_, a, b) {
       is_needed[a] = true
       is_needed[b] = true
@@ -46,6 +63,15 @@ fn find_needed(program: Program) -> List<Bool> {
   }
 
   is_needed
+}
+
+// From position `first` on, a step that's needed only uses steps that are needed.
+spec fn operands_are_needed(steps: [Step], is_needed: [Bool], first: Int) -> Bool {
+  every at, step in steps {
+    if at >= first and is_needed.get(at) == true and step is :apply(_, a, b) {
+      is_needed.get(a) == true and is_needed.get(b) == true
+    }
+  }
 }
 
 fn renumbered(step: Step, moved: [Register?]) -> Step {

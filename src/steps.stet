@@ -1,7 +1,7 @@
 // Straight-line arithmetic on whole numbers. Each step's result goes in a register of its own,
 // which has the step's position as its number.
 import big { Nat }
-import ./factors { Observation, allows }
+import ./factors { Factor, Observation, allows }
 
 pub type Register = Size
 
@@ -34,6 +34,12 @@ pub fn Operator.apply(self, a: Nat, b: Nat) -> Nat {
 // The first position at which the step's operands have both been worked out.
 pub fn Step.earliest_position(self) -> Int {
   if self is :apply(_, a, b) { max(a, b) + 1 } else { 0 }
+}
+
+// An input has to be one of these factors' states.
+pub fn Step.is_about(self, factors: [Factor]) -> Bool {
+  :input(factor, state) = self else return true
+  factor < factors.size and state < factors[factor].states.size
 }
 
 pub spec fn is_straight_line(steps: [Step]) -> Bool {

@@ -11,6 +11,20 @@ spec fn cover(potentials: [Potential], world: World) -> Bool {
   every one in potentials { one.covers(world) }
 }
 
+spec fn all_belong(potentials: [Potential], builder: Builder) -> Bool {
+  every one in potentials { one.belongs_to(builder) }
+}
+
+spec fn any_splits_on(potentials: [Potential], factor: Int) -> Bool {
+  any one in potentials { one.splits_on(factor) }
+}
+
+spec fn are_among(few: [Potential], all: [Potential]) -> Bool {
+  every one in few {
+    any other in all { identical(one, other) }
+  }
+}
+
 spec fn stand_for(
   potentials: [Potential],
   builder: Builder,
@@ -207,12 +221,6 @@ proof fn elimination_is_sound(
           == sum.at(world.with_state(factor, state))
       }
     }
-  }
-}
-
-spec fn lists_registers(outputs: [Register], last: Potential, target: Size) -> Bool {
-  every world: World {
-    if outputs.get(world.state(target)) is some(output) { last.register(world) == output }
   }
 }
 
