@@ -8,6 +8,8 @@ import ./steps { Operator, Register, Step }
 const heading = "croprisk program 1"
 
 pub fn write(program: Program) -> Text {
+  claim never panics except ["deep recursion"]
+
   var text = "{heading}\n"
   for factor in program.factors { text += "factor {factor.name}: {factor.states.join(" ")}\n" }
   for register, step in program.steps {
@@ -27,6 +29,8 @@ fn step_text(factors: [Factor], step: Step) -> Text {
 }
 
 pub fn parse(file: Str) -> Program {
+  claim never panics except ["deep recursion"]
+
   all_lines = content_lines(file)
   if all_lines.first()?.text != heading {
     fail Refusal { line: none, message: "a compiled program begins with `{heading}`" }

@@ -21,6 +21,8 @@ type Draft {
   claim if @target is some(target) { target < @factors.size }
 
 pub fn parse(file: Str) -> NetworkFile {
+  claim never panics except ["deep recursion", fraction.exact_quotient]
+
   all_lines = content_lines(file)
   var draft = Draft {}, rest = all_lines[..]
   while rest is [line, ..] {
@@ -100,7 +102,10 @@ fn Draft.parse_heading(self, text: Str) -> (Factor, List<Size>) {
 
 // Reads a row such as "low sandy: 0.6 0.4", and returns its causes' states and its chances.
 fn Draft.parse_row(self, text: Str, factor: Factor, causes: [Size]) -> (List<Size>, Row) {
-  claim if succeeds { result.1.chances.size == factor.states.size }
+  proved require every cause in causes { cause < @factors.size }
+  claim if succeeds {
+    is_label(result.0, causes, @factors) and result.1.chances.size == factor.states.size
+  }
 
   (label, numbers) = if text.cut(':') is (left, some(right)) { (left, right) } else { ("", text) }
   states = label.words().list()

@@ -15,6 +15,8 @@ pub table Rule      | title: Str {
 pub data Plan { rule: Rule, order: List<Size>, entries: F64 }
 
 pub fn choose(network: Network) -> Plan {
+  claim never panics
+  claim terminates
   claim network.is_elimination_order(result.order)
 
   state_counts: List<Size> = network.factors.map(factor => factor.states.size)
@@ -31,6 +33,7 @@ fn best_plan(graph: Graph, target: Size) -> Plan {
 
 fn follow(rule: Rule, start: Graph, target: Size) -> Plan {
   proved require target < start.state_counts.size
+  claim never panics
   claim lists_all_but(result.order, start.state_counts.size, target)
 
   count = start.state_counts.size
@@ -40,6 +43,7 @@ fn follow(rule: Rule, start: Graph, target: Size) -> Plan {
   _ = remaining.remove(target)
   while remaining.find_min_by(factor => costs[factor]) is some(cheapest) {
     invariant lists_all_but(order + remaining, count, target)
+    invariant graph.state_counts.size == count and costs.size == count
 
     factor = remaining.remove(cheapest)
     order.push(factor)
@@ -52,8 +56,22 @@ fn follow(rule: Rule, start: Graph, target: Size) -> Plan {
 
 // Two factors are neighbors if they're in some table together.
 type Graph { state_counts: List<F64>, neighbors: List<Set<Size>> }
+  claim @neighbors.size == @state_counts.size
+  claim every around in @neighbors {
+    every other in around { other < @state_counts.size }
+  }
+
+spec fn Graph.has_all(self, group: [Size]) -> Bool {
+  every factor in group { factor < @state_counts.size }
+}
 
 fn Graph.of(state_counts: [Size], causes: [List<Size>]) -> Graph {
+  proved require causes.size == state_counts.size
+  proved require every factor, own in causes {
+    every cause in own { cause < factor }
+  }
+
+  claim never panics
   claim result.state_counts.size == state_counts.size
 
   var graph = Graph {
@@ -69,11 +87,18 @@ fn Graph.of(state_counts: [Size], causes: [List<Size>]) -> Graph {
 }
 
 fn Graph.link(edit self, a: Size, b: Size) {
+  proved require a < @state_counts.size, b < @state_counts.size
+  claim @state_counts.size == (old self).state_counts.size
+
   @neighbors[a].add(b)
   @neighbors[b].add(a)
 }
 
 fn Graph.missing_links(self, group: [Size]) -> List<(Size, Size)> {
+  proved require @has_all(group)
+  claim never panics
+  claim every link in result { link.0 < @state_counts.size and link.1 < @state_counts.size }
+
   var links = List<(Size, Size)>()
   for at, a in group {
     for b in group[..at] {
@@ -108,6 +133,11 @@ fn Graph.cost(self, rule: Rule, factor: Size) -> (F64, F64) {
 
 // Returns the factors whose costs may have changed.
 fn Graph.eliminate(edit self, factor: Size) -> Set<Size> {
+  proved require factor < @state_counts.size
+  claim never panics
+  claim @state_counts.size == (old self).state_counts.size
+  claim every changed in result { changed < @state_counts.size }
+
   around = replace(edit @neighbors[factor], Set()).into_list()
   for neighbor in around { @neighbors[neighbor].swap_remove(factor) }
   var changed = Set.of(around)

@@ -31,6 +31,8 @@ pub spec fn Program.weights(self, seen: [Observation]) -> [Int] {
 }
 
 pub fn Program.answer(self, seen: [Observation]) -> Answer {
+  claim never panics except ["deep recursion", fraction.exact_quotient]
+  claim terminates
   claim result.shares_out(@weights(seen))
   claim if result is :chances(chances) { totals_one(chances) }
 
