@@ -2,7 +2,17 @@
 // in the list of factors, and a state by its position in its factor's list.
 import ./lines { Mistake }
 
-pub data Factor { name: Text, states: List<Text> } where states.size > 0
+pub type Factor { pub readonly name: Text, pub readonly states: List<Text> } where states.size > 0
+  claim is_name(@name) and every state in @states { is_name(state) }
+  claim every at, state in @states {
+    every earlier in 0..at { @states[earlier] != state }
+  }
+
+pub spec fn have_distinct_names(factors: [Factor]) -> Bool {
+  every at, factor in factors {
+    every earlier in 0..at { factors[earlier].name != factor.name }
+  }
+}
 
 pub data Observation { factor: Size, state: Size }
 
@@ -13,13 +23,33 @@ pub spec fn allows(seen: [Observation], factor: Int, state: Int) -> Bool {
 
 // Makes the factor that follows `earlier`. Spaces separate its states.
 pub fn parse_factor(earlier: [Factor], name: Str, state_names: Str) -> Factor {
+  claim if succeeds {
+    result.name == name and every factor in earlier { factor.name != name }
+  }
+
+  // Any factor with a new name can be read.
+  claim every written: Factor {
+    if name == written.name
+        and state_names.word_list() == written.states
+        and every factor in earlier { factor.name != name } {
+      succeeds and result == written
+    }
+  }
+
   check_name(name)
   if earlier.any(factor => factor.name == name) {
     fail Mistake { message: "there's already a factor called {name}" }
   }
 
+  words = state_names.words().list()
   var states = Set<Text>()
-  for state in state_names.words() {
+  for at, state in words {
+    invariant states.size == at and every place, key in states.keys() { key == words[place] }
+    invariant every place in 0..at {
+      is_name(words[place])
+        and every earlier_place in 0..place { words[earlier_place] != words[place] }
+    }
+
     check_name(state)
     if not states.add(state) {
       fail Mistake { message: "{name} has two states called {state}" }
@@ -31,8 +61,21 @@ pub fn parse_factor(earlier: [Factor], name: Str, state_names: Str) -> Factor {
 }
 
 // Commas are refused so that "low, high" doesn't declare a state called "low,".
+pub fn is_name(name: Str) -> Bool {
+  claim if result {
+    name.size > 0 and every c in name.bytes { c > ' ' and c is not ':' | '=' | '#' }
+  }
+
+  not name.is_empty()
+    and name.bytes.all(c => c > ' ' and c is not ':' | '=' | ',' | '#')
+    and not name.chars.any(c => c.is_unsafe_to_print())
+}
+
 fn check_name(name: Str) {
-  if name.chars.any(c => c is ':' | '=' | ',' or c.is_unsafe_to_print()) {
+  claim succeeds == is_name(name)
+
+  if name.is_empty() { fail Mistake { message: "a name is missing" } }
+  if not is_name(name) {
     fail Mistake { message: "`{name}` can't be a name, since it has : = , or a control character" }
   }
 }
@@ -54,6 +97,15 @@ pub fn parse_observation(factors: [Factor], word: Str) -> Observation {
     factors.get(result.factor) is some(found)
       and found.states.get(result.state) is some(named)
       and word == found.name + "=" + named
+  }
+
+  // Every state of every factor can be observed.
+  claim every factor, found in factors {
+    every state, named in found.states {
+      if have_distinct_names(factors) and word == found.name + "=" + named {
+        succeeds and result.factor == factor and result.state == state
+      }
+    }
   }
 
   (name, some(state)) = word.cut('=')

@@ -1,5 +1,5 @@
 // A Bayesian network, and the question that's asked of it.
-import ./factors { Factor }
+import ./factors { Factor, have_distinct_names }
 import ./tables { Row, Table }
 
 // Each factor has the table at its own position. `target` is the factor that's asked about.
@@ -16,9 +16,10 @@ pub type Network {
     }
   // No table lacks a row, and no row has too few chances or too many.
   claim are_whole(@tables, @factors)
+  claim have_distinct_names(@factors)
 
 pub fn Network.new(take factors: List<Factor>, take tables: List<Table>, target: Size) -> Network {
-  proved require are_whole(tables, factors), target < factors.size
+  proved require are_whole(tables, factors), have_distinct_names(factors), target < factors.size
   claim result.factors == old factors and result.target == target
   claim identical(result.tables, old tables)
 

@@ -1,7 +1,9 @@
 // Reads the file that an agronomist writes. README.md describes it.
 part proofs/network_file
 
-import ./factors { Factor, Observation, find_factor, parse_factor, parse_observation }
+import ./factors {
+  Factor, Observation, find_factor, have_distinct_names, parse_factor, parse_observation,
+}
 import ./fraction { Fraction }
 import ./lines { Line, Mistake, Refusal, content_lines, cut_word }
 import ./network { Network, are_whole, has_every_row, is_label }
@@ -17,7 +19,7 @@ type Draft {
   target: Size? = none,
   cases: List<Case> = [],
 }
-  claim are_whole(@tables, @factors)
+  claim are_whole(@tables, @factors) and have_distinct_names(@factors)
   claim if @target is some(target) { target < @factors.size }
 
 pub fn parse(file: Str) -> NetworkFile {
@@ -72,6 +74,10 @@ fn Draft.add_factor(edit self, heading: Line, row_lines: [Line]) {
 
 // Reads a heading such as "pests given rainfall: few many", and returns its factor and causes.
 fn Draft.parse_heading(self, text: Str) -> (Factor, List<Size>) {
+  claim if succeeds {
+    every earlier in @factors { earlier.name != result.0.name }
+  }
+
   claim if succeeds {
     every cause in result.1 { cause < @factors.size }
   }
