@@ -1,6 +1,7 @@
 // A program as text, which is what goes on the phone. README.md describes it.
 import ./factors { Factor, Observation, find_factor, parse_factor, parse_observation }
 import ./fraction { parse_whole }
+import ./layout { ended, factor_lines, right_side, step_lines, text_of }
 import ./lines { Mistake, Refusal, content_lines, cut_word }
 import ./program { Program }
 import ./steps { Operator, Register, Step }
@@ -9,18 +10,31 @@ const heading = "croprisk program 1"
 
 pub fn write(program: Program) -> Text {
   claim never panics except ["deep recursion"]
+  claim result == text_of(program)
 
   var text = "{heading}\n"
-  for factor in program.factors { text += "factor {factor.name}: {factor.states.join(" ")}\n" }
+  for at, factor in program.factors {
+    invariant text == "{heading}\n" + ended(factor_lines(program)[..at])
+
+    text += "factor {factor.name}: {factor.states.join(" ")}\n"
+  }
+
   for register, step in program.steps {
+    invariant text
+      == "{heading}\n" + ended(factor_lines(program)) + ended(step_lines(program)[..register])
+
     text += "r{register} = {step_text(program.factors, step)}\n"
   }
 
   outputs = program.outputs.map(register => "r{register}").join(" ")
+  prove outputs == layout.output_words(program).join(" ")
   text + "output {program.factors[program.target].name}: {outputs}\nend\n"
 }
 
 fn step_text(factors: [Factor], step: Step) -> Text {
+  proved require step.is_about(factors)
+  claim result == right_side(factors, step)
+
   match step {
     :input(factor, state) => "input {Observation { factor, state }.text(factors)}"
     :constant(number) => "{number}"
