@@ -6,6 +6,7 @@ part proofs/guarantees
 import ./certainty
 import ./compiler { compile }
 import ./factors { Observation }
+import ./listing
 import ./meaning { World, chance_of, first_world, state_count, states_of }
 import ./network { Network }
 import ./program { Answer }
@@ -24,6 +25,23 @@ pub proof fn answers_are_exact(network: Network, order: [Size], seen: List<Obser
   if compile(network, order) returns program and program.answer(seen) returns answer {
     shares_are_exact(answer, network, seen)
   }
+}
+
+// The saved text is always accepted, and gives the exact answer with nothing else to go on.
+pub proof fn saved_answers_are_exact(network: Network, order: [Size], seen: List<Observation>) {
+  require network.is_elimination_order(order)
+  claim if compile(network, order) returns program and listing.write(program) returns text {
+    listing.parse(text) returns saved and saved == program
+  }
+
+  claim if compile(network, order) returns program
+      and listing.write(program) returns text
+      and listing.parse(text) returns saved
+      and saved.answer(seen) returns answer {
+    is_exact(answer, network, seen)
+  }
+
+  answers_are_exact(network, order, seen)
 }
 
 // A factor that wasn't observed is summed over all of its states.

@@ -1,12 +1,11 @@
 // The exact text of a saved program, as README.md describes it, for claims to use. It spells out
 // its own keywords and signs, so that a slip which the writer and the reader share is still caught.
 import ./factors { Factor }
+import ./lines { ended }
 import ./program { Program }
 import ./steps { Register, Step }
 
 pub spec fn text_of(program: Program) -> [u8] { ended(lines_of(program)) }
-
-pub spec fn ended(lines: [[u8]]) -> [u8] { lines.flat_map(line => line + "\n") }
 
 pub spec fn lines_of(program: Program) -> [[u8]] {
   ["croprisk program 1".bytes]

@@ -1,4 +1,5 @@
 // The lines of an input file, and the mistakes that are found in them.
+part proofs/lines
 
 pub data Line { number: Int, is_indented: Bool, text: Str }
 
@@ -8,10 +9,36 @@ pub data Mistake { message: Text }
 // Why a file is refused. It has no line if the mistake is that something is missing.
 pub data Refusal { line: Int?, message: Text }
 
+pub spec fn ended(lines: [[u8]]) -> [u8] { lines.flat_map(line => line + "\n") }
+
+// The text has no comment, no line break and no space at either end.
+pub spec fn is_plain(text: [u8]) -> Bool {
+  text.size > 0
+    and text[0] > ' '
+    and text[text.size - 1] > ' '
+    and every c in text { c >= ' ' and c != '#' }
+}
+
+pub spec fn is_word(text: [u8]) -> Bool {
+  text.size > 0 and every c in text { c > ' ' and c != '#' }
+}
+
 // Leaves out blank lines, and comments, which begin with #.
 pub fn content_lines(file: Str) -> List<Line> {
+  // Plain lines come through unchanged.
+  claim if not file.starts_with("\u{feff}") and every line in file.line_list() { is_plain(line) } {
+    result.size == file.line_list().size
+      and every at, line in result { line.text == file.line_list()[at] }
+  }
+
   var lines = List<Line>()
   for index, whole in file.lines() {
+    invariant if not file.starts_with("\u{feff}")
+        and every line in file.line_list() { is_plain(line) } {
+      lines.size == index and every at, line in lines { line.text == file.line_list()[at] }
+    }
+
+    prove if is_plain(whole) { whole.cut('#').0.trim() == whole }
     text = whole.cut('#').0.trim()
     if not text.is_empty() {
       lines.push(Line { number: index + 1, is_indented: whole[0].is_space(), text })
@@ -30,6 +57,12 @@ pub fn Line.blame<T>(self, parse: fn() -> T fails Mistake) -> T {
 
 // Splits trimmed text into its first word and the rest.
 pub fn cut_word(text: Str) -> (Str, Str) {
+  claim if is_plain(text) { text.starts_with(result.0) }
+  claim if text.cut(' ') is (first, some(rest)) and is_word(first) and is_plain(rest) {
+    result.0 == first and result.1 == rest
+  }
+
+  proof first_word_ends_at_space(text)
   word = text.words().first() else ""
   (word, text.trim_prefix(word).trim())
 }

@@ -1,8 +1,15 @@
 // A program as text, which is what goes on the phone. README.md describes it.
-import ./factors { Factor, Observation, find_factor, parse_factor, parse_observation }
+part proofs/listing
+
+import ./factors {
+  Factor, Observation, find_factor, have_distinct_names, parse_factor, parse_observation,
+}
 import ./fraction { parse_whole }
-import ./layout { ended, factor_lines, right_side, step_lines, text_of }
-import ./lines { Mistake, Refusal, content_lines, cut_word }
+import ./layout {
+  factor_line, factor_lines, output_line, output_words, register_word, right_side, step_line,
+  step_lines, text_of,
+}
+import ./lines { Line, Mistake, Refusal, content_lines, cut_word, ended, is_plain, is_word }
 import ./program { Program }
 import ./steps { Operator, Register, Step }
 
@@ -27,7 +34,7 @@ pub fn write(program: Program) -> Text {
   }
 
   outputs = program.outputs.map(register => "r{register}").join(" ")
-  prove outputs == layout.output_words(program).join(" ")
+  prove outputs == output_words(program).join(" ")
   text + "output {program.factors[program.target].name}: {outputs}\nend\n"
 }
 
@@ -45,7 +52,31 @@ fn step_text(factors: [Factor], step: Step) -> Text {
 pub fn parse(file: Str) -> Program {
   claim never panics except ["deep recursion"]
 
+  // What was written is never refused, and is read as the very same program.
+  claim every written: Program {
+    if have_distinct_names(written.factors) and file == text_of(written) {
+      succeeds and result == written
+    }
+  }
+
   all_lines = content_lines(file)
+  prove every written: Program {
+    if have_distinct_names(written.factors) and file == text_of(written) {
+      spell(all_lines, written)
+    }
+  } by {
+    text_splits_into_lines(written)
+  }
+
+  parse_lines(all_lines)
+}
+
+fn parse_lines(all_lines: [Line]) -> Program {
+  claim never panics except ["deep recursion"]
+  claim every written: Program {
+    if spell(all_lines, written) { succeeds and result == written }
+  }
+
   if all_lines.first()?.text != heading {
     fail Refusal { line: none, message: "a compiled program begins with `{heading}`" }
   }
@@ -56,31 +87,99 @@ pub fn parse(file: Str) -> Program {
   }
 
   var factors = List<Factor>(), steps = List<Step>()
-  for line in all_lines[1..all_lines.size - 2] {
-    if labeled("factor", line.text) is some((name, states)) {
-      factors.push(line.blame(() => parse_factor(factors, name, states)))
+  for at, line in all_lines[1..all_lines.size - 2] {
+    invariant every written: Program {
+      if spell(all_lines, written) {
+        factors == written.factors[..min(at, written.factors.size)]
+          and steps == written.steps[..max(at - written.factors.size, 0)]
+      }
+    }
+
+    if line.blame(() => parse_declaration(factors, line.text)) is some(factor) {
+      factors.push(factor)
     } else {
       steps.push(line.blame(() => parse_step(factors, steps.size, line.text)))
     }
   }
 
-  output_line = all_lines[all_lines.size - 2]
-  (target, outputs) = output_line.blame(() => parse_outputs(factors, steps.size, output_line.text))
+  last = all_lines[all_lines.size - 2]
+  (target, outputs) = last.blame(() => parse_outputs(factors, steps.size, last.text))
   Program { factors, target, steps, outputs }
+}
+
+// Returns none if the line doesn't declare a factor.
+fn parse_declaration(earlier: [Factor], text: Str) -> Factor? {
+  claim if is_plain(text) and text[0] == 'r' { succeeds and result is none }
+  claim every written: Factor {
+    if text == factor_line(written) and every factor in earlier { factor.name != written.name } {
+      succeeds and result == written
+    }
+  }
+
+  found = labeled("factor", text)
+  prove every written: Factor {
+    if text == factor_line(written) {
+      found is some((name, states))
+        and name == written.name
+        and states.word_list() == written.states
+    }
+  } by {
+    states_split(written)
+    prove is_labeled(text, "factor", written.name, written.states.join(" "))
+  }
+
+  (name, states) = try found
+  parse_factor(earlier, name, states)
 }
 
 // Splits a line such as "KEYWORD NAME: REST" into its name and the rest.
 fn labeled(keyword: Str, text: Str) -> (Str, Str)? {
+  claim if is_plain(text) and result is not none { text.starts_with(keyword) }
+  claim every name: Text {
+    every words: List<u8> {
+      if is_labeled(text, keyword, name, words) {
+        result is some(found) and found.0 == name and found.1 == words
+      }
+    }
+  }
+
   (first, after) = cut_word(text)
   (label, rest) = cut_word(after)
+  prove every name: Text {
+    every words: List<u8> {
+      if is_labeled(text, keyword, name, words) {
+        first == keyword and label == name + ":" and rest == words
+      }
+    }
+  } by {
+    cut_join(keyword, ' ', name + ": " + words)
+    cut_join(name + ":", ' ', words)
+  }
+
   if first == keyword { (try label.strip_suffix(":"), rest) } else { none }
 }
 
 fn parse_step(factors: [Factor], position: Register, text: Str) -> Step {
-  right_side = text.strip_prefix("r{position} = ")
+  claim every written: Step {
+    if can_be_step(written, factors, position) and text == step_line(factors, position, written) {
+      succeeds and result == written
+    }
+  }
+
+  formula = text.strip_prefix("r{position} = ")
     else fail Mistake { message: "expected `r{position} = ...`" }
   not_a_step = Mistake { message: "expected an input, a whole number, a sum or a product" }
-  match right_side.words().list() {
+  words = formula.words().list()
+  prove every written: Step {
+    if can_be_step(written, factors, position) and text == step_line(factors, position, written) {
+      words == step_words(factors, written)
+    }
+  } by {
+    prove formula == right_side(factors, written)
+    right_side_splits(factors, written)
+  }
+
+  match words {
     ["input", word] => {
       Observation { factor, state } = parse_observation(factors, word)
       :input(factor, state)
@@ -95,6 +194,11 @@ fn parse_step(factors: [Factor], position: Register, text: Str) -> Step {
 }
 
 fn parse_register(word: Str, step_count: Size) -> Register {
+  claim if succeeds { word.size > 0 and result == value_of_digits(word[1..], 10) }
+  claim every written: Register {
+    if written < step_count and word == register_word(written) { succeeds and result == written }
+  }
+
   if word.strip_prefix("r")?.to_u64() is some(number) and number < u64(step_count) {
     return Register(number)
   }
@@ -103,10 +207,43 @@ fn parse_register(word: Str, step_count: Size) -> Register {
 }
 
 fn parse_outputs(factors: [Factor], step_count: Size, text: Str) -> (Size, List<Register>) {
-  (name, words) = labeled("output", text)
-    else fail Mistake { message: "expected `output FACTOR: REGISTERS`" }
+  claim every written: Program {
+    if ends_with_outputs(written, factors, step_count, text) {
+      succeeds and result.0 == written.target and result.1 == written.outputs
+    }
+  }
+
+  found = labeled("output", text)
+  prove every written: Program {
+    if text == output_line(written) {
+      found is some((name, words))
+        and name == written.factors[written.target].name
+        and words.word_list() == output_words(written)
+    }
+  } by {
+    outputs_split(written)
+    prove is_labeled(
+      text,
+      "output",
+      written.factors[written.target].name,
+      output_words(written).join(" "),
+    )
+  }
+
+  (name, words) = found else fail Mistake { message: "expected `output FACTOR: REGISTERS`" }
   target = find_factor(factors, name)
   outputs = words.words().map(word => parse_register(word, step_count))
+  prove every at, word in words.word_list() { outputs[at] == value_of_digits(word[1..], 10) }
+  prove every written: Program {
+    if ends_with_outputs(written, factors, step_count, text) {
+      outputs.size == written.outputs.size and every at, output in written.outputs {
+        words.word_list()[at] == register_word(output) and outputs[at] == output
+      }
+    }
+  } by {
+    outputs_split(written)
+  }
+
   if outputs.size != factors[target].states.size {
     fail Mistake { message: "expected a register for each state of {name}" }
   }
