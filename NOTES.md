@@ -14,6 +14,7 @@
 ## Other rules that a user would notice
 - Any factor may be observed, even the one that's asked about. Observing one factor in two different states is impossible.
 - An observation of an unknown factor or state is refused, and isn't taken as unobserved.
+- To observe a factor whose name begins with `-`, put `--` before the observations. Without it, the command is refused.
 - An impossible sample case is reported, and `compile` still succeeds.
 - A name is one word, with no `:`, `=`, `,`, `#` or control character. Upper and lower case differ.
 - A refused file's first mistake is reported, with its line.

@@ -37,3 +37,8 @@ test "a factor needs a new name and distinct states" {
   )
   expect mistake_in(() => _ = parse_factor(field(), name, states)) == message
 }
+
+test "a name that would break a saved program's lines, or a terminal, is refused" {
+  name = "a{each(":", "=", ",", "#", " ", "\n", "\u{b}", "\u{7f}", "\u{85}", "\u{2028}")}b"
+  expect parse_factor([], name, "few many") fails Mistake { .. }
+}

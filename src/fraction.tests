@@ -22,6 +22,7 @@ test "a percentage is rounded, but never to a certainty" {
     ("0.0004", "<0.1%"),
     ("0.0006", "0.1%"),
     ("1/16", "6.2%"),
+    ("3/16", "18.8%"),
     ("2/3", "66.7%"),
     ("0.9996", ">99.9%"),
     ("1", "100.0%"),

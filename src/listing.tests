@@ -37,6 +37,7 @@ test "a line that doesn't belong in a straight-line program is refused" {
   (from, to, line, message) = each(
     ("r1 * r2", "r1 * r3", 6, "`r3` isn't the register of an earlier step"),
     ("r1 * r2", "r1 - r2", 6, "expected an input, a whole number, a sum or a product"),
+    ("r1 * r2", "r1 * r2 * r2", 6, "expected an input, a whole number, a sum or a product"),
     ("= 3", "= 0.3", 5, "expected an input, a whole number, a sum or a product"),
     ("factor rain:", "factor :", 2, "a name is missing"),
     ("r2 = 3\n", "", 5, "expected `r2 = ...`"),

@@ -75,6 +75,16 @@ test "run answers from the saved program alone" with scenarios {
   })
 }
 
+test "a factor whose name begins with a dash is observed after --" with scenarios {
+  with_tool(() => {
+    write_file("dashed", field.replace("pests", "-pests"))
+    expect run_command("compile dashed -o phone").exit_code == 0
+    expect run_command("run phone -pests=present").exit_code == 2
+    expect run_command("run phone -- -pests=present")
+      == CommandResult { stdout: "yield=failed   70.0%  7/10\nyield=good     30.0%  3/10\n" }
+  })
+}
+
 test "a refused network leaves the earlier program alone" with scenarios {
   with_tool(() => {
     write_file("phone", "earlier")

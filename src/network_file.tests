@@ -66,11 +66,19 @@ test "any other mistake is refused, with its line" {
     ("factor rain", "factor rain given rain", 1, "the cause `rain` has to be declared above rain"),
     ("soil rain", "soil soil", 5, "the cause soil is listed twice"),
     ("given", "if", 5, "expected `factor NAME: STATES` or `factor NAME given CAUSES: STATES`"),
+    (
+      "rain: low",
+      "rain low",
+      1,
+      "expected `factor NAME: STATES` or `factor NAME given CAUSES: STATES`",
+    ),
     ("ask yield", "ask price", 10, "no factor called `price` has been declared"),
     ("ask yield", "ask yield\nask rain", 11, "a network can ask about only one factor"),
     ("ask yield", "query yield", 10, "expected factor, ask, case or an indented row"),
     ("case", " case", 11, "only the rows below a factor may be indented"),
     ("dry year:", "", 11, "expected `case NAME: FACTOR=STATE ...`"),
+    ("dry year", "", 11, "expected `case NAME: FACTOR=STATE ...`"),
+    ("dry year", "dry\u{1b}year", 11, "expected `case NAME: FACTOR=STATE ...`"),
     ("rain=low", "rain=none", 11, "rain has no state `none`, only: low high"),
   )
   expect refusal_of(small.replace(from, to)) == Refusal { line, message }
