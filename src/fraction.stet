@@ -61,6 +61,7 @@ pub fn Fraction.scaled(self, scale: Nat) -> Nat {
   proved require scale.value() % @denominator.value() == 0
   claim never panics except ["deep recursion"]
   claim result.value() * @denominator.value() == @numerator.value() * scale.value()
+  claim result.value() == @numerator.value() * scale.value() / @denominator.value()
 
   @numerator.mul(exact_quotient(scale, @denominator))
 }
