@@ -31,7 +31,8 @@ pub fn compile(network: Network, order: [Size]) -> Program {
   for at, factor in order {
     // The potentials' product is a world's weight, summed over the factors that are gone.
     invariant stand_for(potentials, builder, network, order[..at])
-    invariant builder.factors == network.factors and all_belong(potentials, builder)
+
+    // Nothing depends on a factor that's gone, so at the end only the target is left.
     invariant every gone in order[..at] { not any_splits_on(potentials, gone) }
 
     spec before = potentials
@@ -78,7 +79,6 @@ fn first_potentials(edit builder: Builder, network: Network) -> List<Potential> 
   for factor in 0..network.factors.size {
     // Their product is a world's weight in the tables so far, or 0 if it has been ruled out.
     invariant every world: World { weigh_factors(potentials, builder, network, world, factor) }
-    invariant builder.factors == network.factors and all_belong(potentials, builder)
 
     weights = potential.of_table(edit builder, network, factor)
     inputs = potential.of_inputs(edit builder, factor, network.factors[factor].states.size)
@@ -132,7 +132,6 @@ fn separate(take potentials: List<Potential>, factor: Size) -> (List<Potential>,
   var involved = List<Potential>(), rest = List<Potential>()
   for at, one in take potentials {
     invariant is_split((old potentials)[..at], involved, rest)
-    invariant are_among(involved, old potentials) and are_among(rest, old potentials)
 
     if one.mentions(factor) { involved.push(one) } else { rest.push(one) }
   }

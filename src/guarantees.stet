@@ -55,19 +55,9 @@ pub proof fn unobserved_is_summed(network: Network, seen: [Observation], factor:
   weights = scaling.weights_by_state(network, seen, factor)
   sums.every_state_is_summed(network, seen, factor)
   scaling.weight_is_scaled_chance(network, seen)
-  prove every at, term in by_state { term.equals(scaling.unscaled(network, weights[at])) } by {
-    scaling.weight_is_scaled_chance(
-      network,
-      seen + [Observation { factor, state: states_of(network, factor)[at] }],
-    )
-  }
+  prove every at, term in by_state { term.equals(scaling.unscaled(network, weights[at])) }
 
   ratio.total_over_common_whole(by_state, weights, scale_of(network, network.factors.size))
-  ratio.equals_both(
-    chance_of(network, seen),
-    Ratio.total(by_state),
-    scaling.unscaled(network, weights.sum()),
-  )
 }
 
 // The chances of all the worlds total one, so a field that nobody has visited always has an answer.

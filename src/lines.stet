@@ -38,7 +38,6 @@ pub fn content_lines(file: Str) -> List<Line> {
       lines.size == index and every at, line in lines { line.text == file.line_list()[at] }
     }
 
-    prove if is_plain(whole) { whole.cut('#').0.trim() == whole }
     text = whole.cut('#').0.trim()
     if not text.is_empty() {
       lines.push(Line { number: index + 1, is_indented: whole[0].is_space(), text })
@@ -62,7 +61,6 @@ pub fn cut_word(text: Str) -> (Str, Str) {
     result.0 == first and result.1 == rest
   }
 
-  proof first_word_ends_at_space(text)
   word = text.words().first() else ""
   (word, text.trim_prefix(word).trim())
 }

@@ -124,7 +124,6 @@ fn parse_declaration(earlier: [Factor], text: Str) -> Factor? {
         and states.word_list() == written.states
     }
   } by {
-    states_split(written)
     prove is_labeled(text, "factor", written.name, written.states.join(" "))
   }
 
@@ -145,16 +144,6 @@ fn labeled(keyword: Str, text: Str) -> (Str, Str)? {
 
   (first, after) = cut_word(text)
   (label, rest) = cut_word(after)
-  prove every name: Text {
-    every words: List<u8> {
-      if is_labeled(text, keyword, name, words) {
-        first == keyword and label == name + ":" and rest == words
-      }
-    }
-  } by {
-    cut_join(keyword, ' ', name + ": " + words)
-    cut_join(name + ":", ' ', words)
-  }
 
   if first == keyword { (try label.strip_suffix(":"), rest) } else { none }
 }

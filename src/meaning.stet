@@ -54,8 +54,6 @@ pub proof fn no_entry_is_missing(network: Network, factor: Int, world: World) {
   spec own = network.tables[factor]
   claim own.rows.get(world.row_label(own)) is some(row)
     and row.chances.size == state_count(network, factor)
-
-  prove is_label(world.row_label(own), own.causes, network.factors)
 }
 
 // The product of the first `count` tables' entries, or 0 if an observation rules the world out.

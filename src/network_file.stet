@@ -67,7 +67,6 @@ fn Draft.add_factor(edit self, heading: Line, row_lines: [Line]) {
   }
 
   own = Table.of(causes, rows)
-  proof one_more_is_whole(@tables, @factors, own, factor)
   @factors.push(factor)
   @tables.push(own)
 }
@@ -160,7 +159,6 @@ fn Draft.missing_row(self, causes: [Size], rows: Map<List<Size>, Row>) -> List<S
 
   var given = List<Size>.filled(causes.size, 0)
   while rows.has(given) {
-    invariant is_label(given, causes, @factors)
     invariant every label: List<Size> {
       if is_label(label, causes, @factors) and comes_before(label, given) { rows.has(label) }
     }
@@ -207,8 +205,6 @@ fn Draft.advance(self, edit given: [Size], causes: [Size]) -> Bool {
 
   prove every label: List<Size> {
     if is_label(label, causes, @factors) { label == old given or comes_before(label, old given) }
-  } by {
-    first_difference(label, old given)
   }
 
   false

@@ -121,11 +121,9 @@ pub fn list_registers(builder: Builder, last: Potential, factor: Size) -> List<R
   var registers = List<Register>()
   for state in 0..builder.factors[factor].states.size {
     invariant registers.size == state and lists_registers(registers, last, factor)
-    invariant every register in registers { register < builder.steps.size }
 
     proof has_every_branch(last, builder.factors, builder.steps.size, factor, state)
     entry = last.restricted(factor, state)
-    prove if entry is :split(other, _) { entry.splits_on(other) }
     :leaf(register) = entry else panic("every other factor has gone")
     registers.push(register)
   }
@@ -162,12 +160,6 @@ pub fn combine(edit builder: Builder, operator: Operator, a: Potential, b: Poten
       var combined = List<Potential>()
       for state, branch in branches {
         invariant builder.extends(old builder) and combined.size == state
-        invariant every one in combined { one.belongs_to(builder) }
-        invariant every one in combined {
-          every other: Size {
-            if one.splits_on(other) { a.splits_on(other) or b.splits_on(other) }
-          }
-        }
 
         invariant every world: World {
           if world.state(factor) < state {
@@ -262,7 +254,6 @@ pub fn of_inputs(edit builder: Builder, factor: Size, count: Size) -> Potential 
 
   var leaves = List<Potential>()
   for state in 0..count {
-    invariant builder.extends(old builder) and leaves.size == state
     invariant every leaf in leaves { leaf is :leaf(register) and register < builder.steps.size }
 
     leaves.push(:leaf(builder.emit(:input(factor, state))))
@@ -310,7 +301,6 @@ pub fn of_table(
   var branches = List<Potential>()
   for state in 0..network.factors[cause].states.size {
     invariant builder.extends(old builder) and branches.size == state
-    invariant every branch in branches { branch.belongs_to(builder) }
     invariant every world: World {
       if world.fits(network)
           and given.is_prefix_of(world.row_label(own_table))

@@ -17,10 +17,6 @@ pub fn prune(program: Program) -> Program {
       if to is some(register) { register < kept.size } else { not is_needed[from] }
     }
 
-    invariant every place, one in kept {
-      one.earliest_position() <= place and one.is_about(program.factors)
-    }
-
     invariant every run: Run {
       if run.follows(kept) { agrees(run, run_of(program.steps, run.seen), moved) }
     }
@@ -52,8 +48,7 @@ fn find_needed(program: Program) -> List<Bool> {
   var is_needed = List.filled(program.steps.size, false)
   for output in program.outputs { is_needed[output] = true }
   for at, step in reverse program.steps {
-    invariant is_needed.size == program.steps.size
-      and every output in program.outputs { is_needed[output] }
+    // Operands come before their step, so one pass from the end finds them all.
     invariant operands_are_needed(program.steps, is_needed, at)
 
     if is_needed[at] and step is :apply(_, a, b) {

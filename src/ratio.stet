@@ -38,19 +38,7 @@ pub proof fn total_over_common_whole(terms: [Ratio], parts: [Int], whole: Int) {
   if terms.last() is some(last) {
     count = terms.size - 1
     total_over_common_whole(terms[..count], parts[..count], whole)
-    plus_over_common_whole(
-      Ratio.total(terms[..count]),
-      last,
-      parts[..count].sum(),
-      parts[count],
-      whole,
-    )
   }
-}
-
-proof fn plus_over_common_whole(a: Ratio, b: Ratio, a_part: Int, b_part: Int, whole: Int) {
-  require a.equals(Ratio { part: a_part, whole }), b.equals(Ratio { part: b_part, whole })
-  claim a.plus(b).equals(Ratio { part: a_part + b_part, whole })
 }
 
 pub proof fn times_of_equals(a: Ratio, b: Ratio, same_a: Ratio, same_b: Ratio) {

@@ -14,10 +14,3 @@ proof fn first_difference(a: [Size], b: [Size]) {
 
   if a.size > 0 { first_difference(a[..a.size - 1], b[..b.size - 1]) }
 }
-
-proof fn one_more_is_whole(tables: [Table], factors: [Factor], own: Table, factor: Factor) {
-  require are_whole(tables, factors), has_every_row(own.rows, own.causes, factors)
-  require every cause in own.causes { cause < factors.size }
-  require every _, row in own.rows { row.chances.size == factor.states.size }
-  claim are_whole(tables + [own], factors + [factor])
-}
