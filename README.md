@@ -57,24 +57,47 @@ weights soon outgrow 64 bits. `phone_answer` in test/phone.py does all of this i
 
 ## What's proved
 
-For every network and any observations, whenever the compiled program gives an answer:
+src/meaning.stet defines an answer: multiply the tables' fractions for each combination of states,
+and add them up. src/guarantees.stet has the main claims.
 
-- Each chance equals the one found by adding up every combination of states in the tables, whatever
-  order the factors were eliminated in. src/meaning.stet is that definition, and
-  src/guarantees.stet has the claims.
-- Leaving a factor unobserved gives the sum of the weights that each of its states would give.
+**Answers,** for every network and any observations:
+
+- Each chance equals the one in that definition, whatever order the factors were eliminated in.
+  Working in whole numbers rounds nothing, and an answer's chances total one.
+- Leaving a factor unobserved gives the sum of the chances that each of its states would give.
 - The answer is "impossible" exactly when no combination of states both matches the observations and
-  has some chance in every table.
+  has some chance in every table. With nothing observed, it's never "impossible".
 
-It's also proved that a row of fractions is accepted exactly when it totals one, and that the chosen
-order has every factor but the one that's asked about, once each.
+**The saved text** is exactly what src/layout.stet spells out, which is the format above. The reader
+that `run` uses never refuses it, and gets the same program back, so it gives those same answers.
 
-**Only tested:** reading networks and observations from text, refusing a table that lacks a row,
-writing a program as text and reading it back, the command line, and all that's printed. So is the
-fact that compiling ends without a panic, and that fractions are in lowest terms. Random networks are
-compared with a model that visits every combination, and saved programs with a separate evaluator.
+**Networks:**
 
-**Checked on every run:** a step only uses earlier steps, and reducing a fraction leaves no remainder.
+- A network that's accepted has a row for every combination of each factor's causes, and each row
+  has one chance for each state. A row of fractions is accepted exactly when it totals one.
+- A decimal, a percentage or a fraction is read as exactly the number that's written, with any
+  number of digits, and no other word is read as a chance.
+- A word is taken as an observation exactly when it's a factor's name, `=` and one of its states.
+- Every network that's accepted compiles, given enough memory and stack. Choosing the order,
+  compiling and answering all come to an end. None of them panics, and nor does reading either kind
+  of file or writing a program, apart from the check on reduced fractions below.
+
+**Only tested:**
+
+- That a valid network file is accepted, and that its headings, row labels, `ask` and cases are
+  matched to the right factors and states. The proofs about answers start from the tables as read.
+- That `run` refuses a program that's cut short or malformed, and what each refusal says.
+- The command line, saving the file whole, and all that's printed, including the percentages and
+  that fractions are in lowest terms.
+- That another evaluator which follows this page gets the same answers. A phone's own app isn't
+  covered by any proof.
+
+Random networks, written in decimals, percentages and fractions, are compared with a model that
+visits every combination. test/phone.py checks saved programs with a separate evaluator and model,
+on factors of one to four states, chances of zero and impossible observations.
+
+**Checked on every run:** reducing a fraction leaves no remainder, since the library's greatest
+common divisor isn't proved. A chance that's shown as a percentage is at most one.
 
 ## Size
 

@@ -1,6 +1,7 @@
 // What a user can rely on, from a network's tables to the answer. Nothing here runs.
 //
-// These cover the calls that return.
+// These cover the calls that return. `compile`, `Program.answer` and the functions in listing have
+// their own claims about when they might not.
 part proofs/guarantees
 
 import ./certainty
