@@ -22,6 +22,11 @@ printf 'factor rain: low high\n  1/4 3/4\nask rain\ncase any:\n' > rain.network
 expect_exit 0 "$PROGRAM" compile rain.network
 expect_text out 'rain=low    25.0%  1/4'
 
+# A program that's saved to standard output can be run.
+"$PROGRAM" compile rain.network -o /dev/stdout > piped.program
+expect_exit 0 "$PROGRAM" run piped.program
+expect_text out 'rain=low    25.0%  1/4'
+
 sed 's|3/4|2/4|' rain.network > short.network
 expect_exit 1 "$PROGRAM" compile short.network
 expect_text err 'short.network:2: this row of rain totals 3/4, and not 1'
