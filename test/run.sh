@@ -27,6 +27,25 @@ expect_text out 'rain=low    25.0%  1/4'
 expect_exit 0 "$PROGRAM" run piped.program
 expect_text out 'rain=low    25.0%  1/4'
 
+# However --out is named, and wherever standard output leads, the program arrives by itself, and the
+# report is printed once somewhere else.
+"$PROGRAM" compile rain.network -o rain.program > rain.report
+ln -s /dev/stdout link
+for name in plain out /dev/stdout /dev/fd/1 link; do
+  for route in file pipe; do
+    # Two writers of one file, cat and the tool, would race.
+    [ "$name $route" != 'out pipe' ] || continue
+    case $route in
+      file) expect_exit 0 "$PROGRAM" compile rain.network -o $name ;;
+      pipe) "$PROGRAM" compile rain.network -o $name 2> err | cat > out ;;
+    esac
+    case $name in
+      plain) cmp plain rain.program && cat out err | cmp - rain.report ;;
+      *) cmp out rain.program && cmp err rain.report ;;
+    esac || { echo "-o $name, with standard output to a $route"; exit 1; }
+  done
+done
+
 sed 's|3/4|2/4|' rain.network > short.network
 expect_exit 1 "$PROGRAM" compile short.network
 expect_text err 'short.network:2: this row of rain totals 3/4, and not 1'
