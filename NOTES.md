@@ -20,4 +20,5 @@
 - A refused file's first mistake is reported, with its line.
 - A percentage is rounded to a tenth, with ties going to even. Only a certainty is shown as 0.0% or 100.0%, and a near one as <0.1% or >99.9%.
 - A program is saved whole or not at all, and never over its own network. A refused network leaves the earlier program in place.
+- If the program is saved to standard output, the report goes to standard error.
 - `run` refuses a program that's cut short or malformed, but there's no checksum, so it can't notice a changed digit.

@@ -47,11 +47,15 @@ fn compile(source: cli.File, out: cli.File?) -> u8 {
   plan = order.choose(file.network)
   if report.size_warning(plan) is some(warning) { io.print_error("croprisk: warning: {warning}") }
   program = compiler.compile(file.network, plan.order)
+
+  // This is asked first, since a save replaces the file.
+  saves_to_stdout = out is some(saved) and io.is_same_file(saved.path(), "/dev/stdout")
   if out is some(saved) {
     io.save_or_print(saved.path(), add => add(listing.write(program)))
   }
 
-  print(report.summary(plan, program, file.cases))
+  summary = report.summary(plan, program, file.cases)
+  if saves_to_stdout { io.print_error(summary.trim_suffix("\n")) } else { print(summary) }
   0
 }
 

@@ -23,7 +23,7 @@ expect_exit 0 "$PROGRAM" compile rain.network
 expect_text out 'rain=low    25.0%  1/4'
 
 # A program that's saved to standard output can be run.
-"$PROGRAM" compile rain.network -o /dev/stdout > piped.program
+"$PROGRAM" compile rain.network -o /dev/stdout > piped.program 2> err
 expect_exit 0 "$PROGRAM" run piped.program
 expect_text out 'rain=low    25.0%  1/4'
 
