@@ -85,6 +85,16 @@ test "a factor whose name begins with a dash is observed after --" with scenario
   })
 }
 
+test "a file that isn't UTF-8 is refused, with its line" with scenarios {
+  with_tool(() => {
+    // An editor that saves in Windows-1252 writes a degree sign as this one byte.
+    write_file("windows", concat([field, "\n# over 30", [0xb0], "C"]))
+    expect run_command("compile windows") == complaint(1, "windows:10: this line isn't UTF-8 text")
+    write_file("cut", "croprisk program 1\nfactor mbũ".bytes[..29])
+    expect run_command("run cut") == complaint(1, "cut:2: this line isn't UTF-8 text")
+  })
+}
+
 test "a refused network leaves the earlier program alone" with scenarios {
   with_tool(() => {
     write_file("phone", "earlier")
