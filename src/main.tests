@@ -1,7 +1,7 @@
 // These tests run the real main on a simulated machine.
 import server/scenarios {
-  CommandResult, check_all_or_nothing, check_concurrent, read_file, run_command, start_command,
-  write_file,
+  CommandResult, check_all_or_nothing, check_concurrent, read_file, read_file_bytes, run_command,
+  start_command, write_file,
 }
 
 const field = """
@@ -92,6 +92,40 @@ test "a file that isn't UTF-8 is refused, with its line" with scenarios {
     expect run_command("compile windows") == complaint(1, "windows:10: this line isn't UTF-8 text")
     write_file("cut", "croprisk program 1\nfactor mbũ".bytes[..29])
     expect run_command("run cut") == complaint(1, "cut:2: this line isn't UTF-8 text")
+  })
+}
+
+fn with_accents(scene: fn()) {
+  with_tool(() => {
+    write_file("field", field.replace("pests", "mbũri").replace("good", "≥2t"))
+    expect run_command("compile field -o phone").exit_code == 0
+    scene()
+  })
+}
+
+fn bytes_of(path: Str) -> List<u8> { read_file_bytes(path) else panic("the file was written") }
+
+test "a program that's cut short at any byte is refused" with scenarios {
+  with_accents(() => {
+    whole = bytes_of("phone")
+    for size in 0..whole.size - 1 {
+      write_file("cut", whole[..size])
+      expect run_command("run cut") is CommandResult { exit_code: 1, stdout: "", .. }
+    }
+  })
+}
+
+test "a stray byte anywhere in either kind of file is blamed on its line" with scenarios {
+  (command, path) = each(("compile", "field"), ("run", "phone"))
+  with_accents(() => {
+    whole = bytes_of(path)
+    var line = 1
+    for at, byte in whole {
+      write_file("stray", concat([whole[..at], [0xff], whole[at..]]))
+      expect run_command("{command} stray")
+        == complaint(1, "stray:{line}: this line isn't UTF-8 text")
+      if byte == '\n' { line += 1 }
+    }
   })
 }
 
