@@ -17,7 +17,7 @@
 - To observe a factor whose name begins with `-`, put `--` before the observations. Without it, the command is refused.
 - An impossible sample case is reported, and `compile` still succeeds.
 - A name is one word, with no `:`, `=`, `,`, `#` or control character. Upper and lower case differ.
-- A refused file's first mistake is reported, with its line.
+- A refused file's first mistake is reported, with its line. Both kinds of file are UTF-8, and that's checked first.
 - A percentage is rounded to a tenth, with ties going to even. Only a certainty is shown as 0.0% or 100.0%, and a near one as <0.1% or >99.9%.
 - A program is saved whole or not at all, and never over its own network. A refused network leaves the earlier program in place.
 - If the program is saved to standard output, the report goes to standard error.

@@ -23,6 +23,16 @@ pub spec fn is_word(text: [u8]) -> Bool {
   text.size > 0 and every c in text { c > ' ' and c != '#' }
 }
 
+pub fn decode(file: [u8]) -> Str {
+  claim never panics
+  claim if file.utf8() is some(text) { succeeds and result == text } else { fails }
+
+  if file.utf8() is some(text) { return text }
+  valid_size = file.find_invalid_utf8() else panic("what isn't UTF-8 has an invalid byte")
+  line = 1 + file[..valid_size].count(byte => byte == '\n')
+  fail Refusal { line, message: "this line isn't UTF-8 text" }
+}
+
 // Leaves out blank lines, and comments, which begin with #.
 pub fn content_lines(file: Str) -> List<Line> {
   // Plain lines come through unchanged.

@@ -31,8 +31,8 @@ const exit_impossible: u8 = 3
 data Failure { exit_code: u8, message: Text }
 
 fn read_with<T: Owned>(file: cli.File, parse: fn(Str) -> T fails Refusal) -> T {
-  text = io.read_text(file.path())
-  parse(text) catch refusal {
+  contents = io.read(file.path())
+  parse(lines.decode(contents)) catch refusal {
     place = if refusal.line is some(line) { "{file.text()}:{line}" } else { "{file.text()}" }
     fail Failure { exit_code: exit_refused, message: "{place}: {refusal.message}" }
   }
