@@ -204,7 +204,16 @@ def test_tangled_network_compiles_with_a_warning():
     check_answer(factors[-1], [("f167", "yes"), ("f155", "no")], factors[-1].rows[("yes", "no")])
 
 
+def test_many_signs_of_a_few_causes_compile_with_a_warning():
+    """Eliminating a cause leaves only a small table, but multiplies scores of others to get it."""
+    factors = yes_or_no_network([[]] * 14 + list(itertools.combinations(range(14), 3)))
+    done = compile_network(factors, factors[0])
+    assert re.search(r"Size: \d+,\d{3},\d{3} steps", done.stdout), done.stdout
+    assert "too large for a phone" in done.stderr, done.stdout.splitlines()[1]
+
+
 test_drawn_networks_match_every_world()
 test_small_grid_matches_every_world()
 test_long_chain_stays_exact()
 test_tangled_network_compiles_with_a_warning()
+test_many_signs_of_a_few_causes_compile_with_a_warning()
