@@ -1,4 +1,6 @@
 import random
+import ./compiler
+import ./model { Model }
 import ./network_file
 
 fn shaped(count: Size, states: fn(Size) -> Size, causes: fn(Size) -> List<Size>) -> Graph {
@@ -64,4 +66,43 @@ test "each choice is the cheapest when the costs are worked out afresh" (seed: u
     expect order[at..].min_by(other => graph.cost(rule, other)) == factor
     _ = graph.eliminate(factor)
   }
+}
+
+// Returns the plan's count, which decides whether `compile` warns, and the program's real size.
+fn entries_and_steps(file: Str) -> (F64, F64) {
+  network = network_file.parse(file).network
+  plan = choose(network)
+  (plan.entries, F64(compiler.compile(network, plan.order).steps.size))
+}
+
+test "a program never has more steps than its plan has entries" (seed: u64) {
+  var rng = random.new(seed)
+  (entries, steps) = entries_and_steps(Model.draw(edit rng).file())
+  expect steps <= entries
+}
+
+// Up to 40 factors, whose causes are among the first few. No chance is zero and hardly two are
+// alike, so the compiler finds few steps to leave out.
+fn crowded_file(edit rng: random.Rng) -> Text {
+  (count, cause_count) = (1 + rng.below(40), 1 + rng.below(9))
+  var file = ""
+  for at in 0..count {
+    var causes = List.filled_by(min(at, cause_count), cause => " f{cause}")
+    rng.shuffle(edit causes)
+    causes.truncate(rng.below(4))
+    file += "factor f{at}{if causes.is_empty() { "" } else { " given" }}{causes.join("")}: 0 1\n"
+    for row in 0..(1 << causes.size) {
+      label = List.filled_by(causes.size, place => "{(row >> place) & 1}").join(" ")
+      share = 2 + rng.below(10_000)
+      file += "  {label}: {share}/10007 {10_007 - share}/10007\n"
+    }
+  }
+
+  file + "ask f{rng.below(count)}"
+}
+
+test "where few steps can be left out, a plan's count is near the program's size" (seed: u64) {
+  var rng = random.new(seed)
+  (entries, steps) = entries_and_steps(crowded_file(edit rng))
+  expect steps <= entries <= 1.5 * steps
 }
