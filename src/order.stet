@@ -1,6 +1,7 @@
 // Chooses the order in which factors are eliminated. Finding the best is NP-hard, so this tries
 // several greedy rules on the network's graph, and keeps the order whose tables are smallest.
 import ./network { Network, lists_all_but }
+import ./workload
 
 // How to pick the next factor. Eliminating one makes a table over it and its neighbors, and so
 // links those neighbors to each other.
@@ -10,8 +11,8 @@ pub table Rule      | title: Str {
   min_size          | "smallest table"
 }
 
-// `entries` counts those of every table that the order makes. It's a float since a bad order's
-// count can outgrow any Int, and it has no effect on the answers.
+// `entries` counts those of every table that compiling in this order makes, so the program has at
+// most that many steps. It has no effect on the answers.
 pub data Plan { rule: Rule, order: List<Size>, entries: F64 }
 
 pub fn choose(network: Network) -> Plan {
@@ -37,7 +38,7 @@ fn follow(rule: Rule, start: Graph, target: Size) -> Plan {
   claim lists_all_but(result.order, start.state_counts.size, target)
 
   count = start.state_counts.size
-  var graph = copy start, order = List<Size>(), entries = 0.0
+  var graph = copy start, order = List<Size>()
   var costs = List.filled_by(count, factor => graph.cost(rule, factor))
   var remaining = List.filled_by(count, factor => Size(factor))
   _ = remaining.remove(target)
@@ -47,16 +48,18 @@ fn follow(rule: Rule, start: Graph, target: Size) -> Plan {
 
     factor = remaining.remove(cheapest)
     order.push(factor)
-    entries += graph.table_size(factor)
     for changed in graph.eliminate(factor) { costs[changed] = graph.cost(rule, changed) }
   }
 
-  Plan { rule, order, entries }
+  Plan { rule, order, entries: workload.count_entries(start.state_counts, start.causes, order) }
 }
 
 // Two factors are neighbors if they're in some table together.
-type Graph { state_counts: List<F64>, neighbors: List<Set<Size>> }
-  claim @neighbors.size == @state_counts.size
+type Graph { state_counts: List<F64>, causes: List<List<Size>>, neighbors: List<Set<Size>> }
+  claim @causes.size == @state_counts.size and @neighbors.size == @state_counts.size
+  claim every factor, own in @causes {
+    every cause in own { cause < factor }
+  }
   claim every around in @neighbors {
     every other in around { other < @state_counts.size }
   }
@@ -76,6 +79,7 @@ fn Graph.of(state_counts: [Size], causes: [List<Size>]) -> Graph {
 
   var graph = Graph {
     state_counts: state_counts.map(count => F64(count)),
+    causes,
     neighbors: state_counts.map(_ => Set<Size>()),
   }
 

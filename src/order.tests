@@ -22,7 +22,7 @@ fn tangle(seed: u64) -> Graph {
 
 test "a chain is eliminated from its ends toward the target" {
   chain = shaped(5, _ => 2, at => if at == 0 { [] } else { [at - 1] })
-  expect best_plan(chain, 2) == Plan { rule: :min_fill, order: [0, 1, 4, 3], entries: 16.0 }
+  expect best_plan(chain, 2) == Plan { rule: :min_fill, order: [0, 1, 4, 3], entries: 70.0 }
 }
 
 test "a network's plan comes from its causes, its numbers of states and its target" {
@@ -38,14 +38,16 @@ test "a network's plan comes from its causes, its numbers of states and its targ
       many: 1 0
     ask rain
     """
+  (weights, inputs) = (3 + 6 + 4, 3 + 2 + 2)
+  (products, sums) = (4 + (2 + 6) + (3 + 3), 4 + 6)
   expect choose(network_file.parse(file).network)
-    == Plan { rule: :min_fill, order: [2, 1], entries: 2.0 * 2.0 + 2.0 * 3.0 }
+    == Plan { rule: :min_fill, order: [2, 1], entries: F64(weights + inputs + products + sums) }
 }
 
 test "a cause of many effects goes after them" {
   count = each(10, 200)
   plan = best_plan(shaped(count, _ => 2, at => if at == 0 { [] } else { [0] }), 1)
-  expect plan.order.last() == 0 and plan.entries == F64(4 * (count - 1))
+  expect plan.order.last() == 0 and plan.entries == F64(16 * count - 10)
 }
 
 test "each rule beats the others on some network" {
