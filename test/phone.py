@@ -17,6 +17,7 @@ if hasattr(sys, "set_int_max_str_digits"):
     sys.set_int_max_str_digits(0)
 random.seed(1)
 STATES = ("no", "yes")
+TIME_LIMIT = 60  # seconds, for one command
 IMPOSSIBLE = "impossible: the tables give these observations no chance"
 
 # Any of these may name a factor or a state, though most look like a part of a file's format.
@@ -28,7 +29,7 @@ Factor = namedtuple("Factor", "name states causes rows")
 
 def croprisk(*arguments, exit_code=0):
     command = [os.environ["PROGRAM"], *arguments]
-    done = subprocess.run(command, capture_output=True, encoding="utf-8")
+    done = subprocess.run(command, capture_output=True, encoding="utf-8", timeout=TIME_LIMIT)
     assert done.returncode == exit_code, done
     return done
 
@@ -212,8 +213,17 @@ def test_many_signs_of_a_few_causes_compile_with_a_warning():
     assert "too large for a phone" in done.stderr, done.stdout.splitlines()[1]
 
 
+def test_many_causes_of_one_state_compile():
+    causes = [Factor(f"f{at}", ["so"], [], {(): [Fraction(1)]}) for at in range(3000)]
+    chances = [Fraction(1, 4), Fraction(3, 4)]
+    effect = Factor("effect", STATES, [cause.name for cause in causes], {("so",) * 3000: chances})
+    compile_network([*causes, effect], effect)
+    check_answer(effect, [("f7", "so")], chances)
+
+
 test_drawn_networks_match_every_world()
 test_small_grid_matches_every_world()
 test_long_chain_stays_exact()
 test_tangled_network_compiles_with_a_warning()
 test_many_signs_of_a_few_causes_compile_with_a_warning()
+test_many_causes_of_one_state_compile()
