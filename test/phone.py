@@ -221,9 +221,38 @@ def test_many_causes_of_one_state_compile():
     check_answer(effect, [("f7", "so")], chances)
 
 
+def test_any_shape_with_a_small_program_compiles_in_time():
+    """Each shape gives a position's number of states, and the positions of its causes."""
+    count = 6000
+    shapes = {
+        "unrelated": lambda at: (2, []),
+        "one cause of all": lambda at: (2, [0][:at]),
+        "two causes of all": lambda at: (2, [0, 1][:at]),
+        "tree": lambda at: (3, [random.randrange(at)] if at else []),
+        "many states": lambda at: (count if at == 0 else 1, []),
+        "tangle of one state": lambda at: (1, random.sample(range(at), min(at, 4))),
+        "chain with a fixed cause": lambda at: (min(at + 1, 2), {0, at - 1} if at else []),
+    }
+    for title, shape in shapes.items():
+        print(title, flush=True)
+        factors = []
+        for at in range(count):
+            state_count, positions = shape(at)
+            causes = [factors[position] for position in positions]
+            labels = itertools.product(*(cause.states for cause in causes))
+            states = [f"s{state}" for state in range(state_count)]
+            total = state_count * (state_count + 1) // 2
+            chances = [Fraction(share + 1, total) for share in range(state_count)]
+            rows = dict.fromkeys(labels, chances)
+            factors.append(Factor(f"f{at}", states, [cause.name for cause in causes], rows))
+        assert compile_network(factors, factors[-1]).stderr == ""
+        check_answer(factors[-1], [], chances)
+
+
 test_drawn_networks_match_every_world()
 test_small_grid_matches_every_world()
 test_long_chain_stays_exact()
 test_tangled_network_compiles_with_a_warning()
 test_many_signs_of_a_few_causes_compile_with_a_warning()
 test_many_causes_of_one_state_compile()
+test_any_shape_with_a_small_program_compiles_in_time()
