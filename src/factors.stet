@@ -8,6 +8,9 @@ pub type Factor { pub readonly name: Text, pub readonly states: List<Text> } whe
     every earlier in 0..at { @states[earlier] != state }
   }
 
+// A cause with one state makes no difference to its effects, so their potentials leave it out.
+pub fn Factor.can_vary(self) -> Bool { @states.size > 1 }
+
 pub spec fn have_distinct_names(factors: [Factor]) -> Bool {
   every at, factor in factors {
     every earlier in 0..at { factors[earlier].name != factor.name }

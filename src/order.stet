@@ -1,5 +1,6 @@
 // Chooses the order in which factors are eliminated. Finding the best is NP-hard, so this tries
 // several greedy rules on the network's graph, and keeps the order whose tables are smallest.
+import ./factors { Factor }
 import ./network { Network, lists_all_but }
 import ./workload
 
@@ -21,7 +22,16 @@ pub fn choose(network: Network) -> Plan {
   claim network.is_elimination_order(result.order)
 
   state_counts: List<Size> = network.factors.map(factor => factor.states.size)
-  best_plan(Graph.of(state_counts, network.tables.map(own => own.causes)), network.target)
+  causes = network.tables.map(own => varying(own.causes, network.factors))
+  best_plan(Graph.of(state_counts, causes), network.target)
+}
+
+fn varying(causes: [Size], factors: [Factor]) -> List<Size> {
+  proved require every cause in causes { cause < factors.size }
+  claim never panics
+  claim every cause in result { causes.has(cause) }
+
+  causes.filter(cause => factors[cause].can_vary())
 }
 
 fn best_plan(graph: Graph, target: Size) -> Plan {

@@ -281,7 +281,7 @@ pub fn of_table(
   edit builder: Builder,
   network: Network,
   factor: Size,
-  given: List<Size> = [],
+  take given: List<Size> = [],
 ) -> Potential {
   proved require factor < network.tables.size, builder.factors == network.factors
   spec own_table = network.tables[factor]
@@ -291,13 +291,17 @@ pub fn of_table(
   claim never panics except ["deep recursion"]
   claim builder.extends(old builder) and result.belongs_to(builder)
   claim every world: World {
-    if world.fits(network) and given.is_prefix_of(world.row_label(own_table)) {
+    if world.fits(network) and (old given).is_prefix_of(world.row_label(own_table)) {
       result.is_constant(builder, world, table_weight(own_table, factor, world))
     }
   }
 
   cause = network.tables[factor].causes.get(given.size)
     else return of_row(edit builder, network, factor, given)
+  if not network.factors[cause].can_vary() {
+    return of_table(edit builder, network, factor, given + [0])
+  }
+
   var branches = List<Potential>()
   for state in 0..network.factors[cause].states.size {
     invariant builder.extends(old builder) and branches.size == state
