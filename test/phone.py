@@ -109,6 +109,16 @@ def check_answer(target, seen, chances):
     check_printed(printed.stdout.splitlines(), target, chances)
 
 
+def check_refused(seen):
+    """Neither the phone nor the run command may answer."""
+    croprisk("run", "program", "--", *words(seen), exit_code=2)
+    try:
+        chances = phone_answer(seen)
+    except LookupError:
+        return
+    raise AssertionError(f"the phone answered {chances} for {seen}")
+
+
 def visit_every_world(factors, target, seen):
     totals = dict.fromkeys(target.states, 0)
     for states in itertools.product(*(factor.states for factor in factors)):
@@ -188,6 +198,13 @@ def test_small_grid_matches_every_world():
         check_answer(factors[-1], seen, visit_every_world(factors, factors[-1], seen))
 
 
+def test_misspelled_observation_is_refused():
+    factors = yes_or_no_network([[], [0]])
+    compile_network(factors, factors[1])
+    check_refused([("F0", "yes")])
+    check_refused([("f0", "Yes")])
+
+
 def test_long_chain_stays_exact():
     factors = yes_or_no_network([[]] + [[at] for at in range(2999)])
     warning = compile_network(factors, factors[-1]).stderr
@@ -251,6 +268,7 @@ def test_any_shape_with_a_small_program_compiles_in_time():
 
 test_drawn_networks_match_every_world()
 test_small_grid_matches_every_world()
+test_misspelled_observation_is_refused()
 test_long_chain_stays_exact()
 test_tangled_network_compiles_with_a_warning()
 test_many_signs_of_a_few_causes_compile_with_a_warning()
