@@ -157,6 +157,13 @@ def draw_seen(factors):
     return [(factor.name, random.choice(factor.states)) for factor in observed]
 
 
+def draw_unknown(factors):
+    """Any observation that the network doesn't have, such as one factor in another's state."""
+    known = [(factor.name, state) for factor in factors for state in factor.states]
+    name = random.choice([random.choice(factors).name, random.choice(NAMES)])
+    return random.choice([(name, state) for state in NAMES if (name, state) not in known])
+
+
 def yes_or_no_network(causes):
     factors = []
     for at, own in enumerate(causes):
@@ -180,6 +187,7 @@ def test_drawn_networks_match_every_world():
         cases = [[]] + [draw_seen(factors) for _ in range(4)]
         reports = compile_network(factors, target, cases).stdout.split("\n\n")[1:]
         assert len(reports) == len(cases), reports
+        check_refused(draw_seen(factors) + [draw_unknown(factors)])
         for seen, report in zip(cases, reports):
             chances = visit_every_world(factors, target, seen)
             check_answer(target, seen, chances)
