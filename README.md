@@ -51,9 +51,12 @@ Then come the steps, which are done once each, in order, and the outputs:
 | `output yield: r2 r3` | A weight for each state of the factor that was asked about. |
 | `end` | The last line. Refuse a copy that doesn't have it. |
 
+**Refuse an observation whose factor or state isn't listed,** byte for byte. The inputs would take a
+misspelled factor as unobserved, and a misspelled state as impossible.
+
 A state's chance is its weight divided by the total of the weights. If that total is 0, the
 observations are impossible. Use integers of any size, such as `BigInteger` or `BigInt`, since the
-weights soon outgrow 64 bits. `phone_answer` in test/phone.py does all of this in 19 lines.
+weights soon outgrow 64 bits. `phone_answer` in test/phone.py does all of this.
 
 ## What's proved
 

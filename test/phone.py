@@ -27,6 +27,10 @@ NAMES = "end factor given ask case input output r0 + * 0 1/2 5% <300mm -5Â°C mbÅ
 Factor = namedtuple("Factor", "name states causes rows")
 
 
+class UnknownObservation(Exception):
+    pass
+
+
 def croprisk(*arguments, exit_code=0):
     command = [os.environ["PROGRAM"], *arguments]
     done = subprocess.run(command, capture_output=True, encoding="utf-8", timeout=TIME_LIMIT)
@@ -68,8 +72,13 @@ def phone_answer(seen):
     with open("program", encoding="utf-8") as file:
         heading, *body, output, end = file.read().splitlines()
     assert (heading, end) == ("croprisk program 1", "end")
+    declarations = itertools.takewhile(lambda line: line.startswith("factor "), body)
+    factors = dict(line[len("factor ") :].split(": ") for line in declarations)
+    for factor, state in seen:
+        if factor not in factors or state not in factors[factor].split(" "):
+            raise UnknownObservation(f"the program has no {factor}={state}")
     registers = {}
-    for line in itertools.dropwhile(lambda line: line.startswith("factor "), body):
+    for line in body[len(factors) :]:
         name, step = line.split(" = ")
         assert name == f"r{len(registers)}", line
         if step.startswith("input "):
@@ -114,7 +123,7 @@ def check_refused(seen):
     croprisk("run", "program", "--", *words(seen), exit_code=2)
     try:
         chances = phone_answer(seen)
-    except LookupError:
+    except UnknownObservation:
         return
     raise AssertionError(f"the phone answered {chances} for {seen}")
 
