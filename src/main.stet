@@ -39,6 +39,9 @@ fn read_with<T: Owned>(file: cli.File, parse: fn(Str) -> T fails Refusal) -> T {
 }
 
 fn compile(source: cli.File, out: cli.File?) -> u8 {
+  // Compiling may run out of memory, so any warning has been given by then.
+  claim before compiler.compile(_, _) { report.size_warning returned none or io.print_error called }
+
   if out is some(saved) and io.is_same_file(source.path(), saved.path()) {
     fail Failure { exit_code: exit_trouble, message: "--out would overwrite the network" }
   }
