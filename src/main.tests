@@ -75,6 +75,21 @@ test "run answers from the saved program alone" with scenarios {
   })
 }
 
+const maize: [u8] = embed "../examples/maize.network"
+
+test "the example gives what README.md shows" with scenarios {
+  with_tool(() => {
+    write_file("maize", maize)
+    expect run_command("compile maize -o phone").stdout.contains("\nSize: 146 steps ")
+    write_file("copy", bytes_of("phone"))  // A thorough run damages the files that a test writes.
+    expect run_command("run copy rainfall=low soil=sandy").stdout.lines() == [
+      "yield=poor   66.0%  33/50",
+      "yield=fair   26.5%  2123/8000",
+      "yield=good    7.5%  597/8000",
+    ]
+  })
+}
+
 test "a factor whose name begins with a dash is observed after --" with scenarios {
   with_tool(() => {
     write_file("dashed", field.replace("pests", "-pests"))
