@@ -3,6 +3,8 @@
 ## Open questions
 - SPEC.md doesn't say what the phone runs. The program is written as plain text that needs only whole numbers of any size, so that an app in any language can evaluate it. Does the lender's app want source code in its own language instead?
 - SPEC.md gives no format for a network, so this project has its own. Do the agronomists already keep theirs in another, such as BIF?
+- How does a program reach the phone? It has no checksum, so one changed digit gives a wrong answer that looks right: in the example, 19 to 18 turns 66.0% into 65.9%. A checksum would catch that, but every phone's app would have to check it, and programs already saved would need compiling again.
+- How large a program can the phones hold? Today a large one only gets a warning, from about a million steps, and digits aren't counted (README.md, Size). Should `compile` report bytes too, or refuse a program above some size?
 
 ## Rules that must always hold
 1. The compiled program gives exactly the chance that my tables define, whatever was observed.
@@ -13,10 +15,11 @@
 
 ## Other rules that a user would notice
 - Any factor may be observed, even the one that's asked about. Observing one factor in two different states is impossible.
-- An observation of an unknown factor or state is refused, and isn't taken as unobserved.
+- An observation of an unknown factor or state is refused, and isn't taken as unobserved. The phone's app has to do the same.
 - To observe a factor whose name begins with `-`, put `--` before the observations. Without it, the command is refused.
 - An impossible sample case is reported, and `compile` still succeeds.
-- A name is one word, with no `:`, `=`, `,`, `#` or control character. Upper and lower case differ.
+- A name is one word, with no `:`, `=`, `,`, `#` or control character. Names are compared byte for byte, so upper and lower case differ, and a no-break space is part of a name.
+- A line ends with LF or CR LF. A `#` anywhere begins a comment, even inside a word or a case's name.
 - A refused file's first mistake is reported, with its line. Both kinds of file are UTF-8, and that's checked first.
 - A percentage is rounded to a tenth, with ties going to even. Only a certainty is shown as 0.0% or 100.0%, and a near one as <0.1% or >99.9%.
 - A program is saved whole or not at all, and never over its own network. A refused network leaves the earlier program in place.

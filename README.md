@@ -67,7 +67,8 @@ and add them up. src/guarantees.stet has the main claims.
 
 - Each chance equals the one in that definition, whatever order the factors were eliminated in.
   Working in whole numbers rounds nothing, and an answer's chances total one.
-- Leaving a factor unobserved gives the sum of the chances that each of its states would give.
+- An unobserved factor is summed over: the chance of making some observations is the sum, over that
+  factor's states, of the chance of making them with the factor in that state.
 - The answer is "impossible" exactly when no combination of states both matches the observations and
   has some chance in every table. With nothing observed, it's never "impossible".
 
@@ -92,6 +93,9 @@ that `run` uses never refuses it, and gets the same program back, so it gives th
 - That `run` refuses a program that's cut short or malformed, and what each refusal says.
 - The command line, saving the file whole, and all that's printed, including the percentages and
   that fractions are in lowest terms.
+- That the order is a good one, that the size is reported rightly, and that the warning comes for
+  the right networks. The proofs allow any order and any size, and only say that a warning, if
+  there's one, is printed before compiling starts.
 - That another evaluator which follows this page gets the same answers. A phone's own app isn't
   covered by any proof.
 
@@ -106,7 +110,14 @@ common divisor isn't proved. A chance that's shown as a percentage is at most on
 
 The order is the best of three greedy rules, and may not be the best there is. A program's size
 depends on how tangled the network is, and can grow exponentially. There's no limit, but `compile`
-warns first if its tables will have over a million entries.
+warns first if the tables that it makes on the way will have over a million entries in all. A
+program has at most one step for each.
+
+Neither the size that's reported nor the warning counts digits. A table's chances are all put over
+one denominator, so rows with many different denominators make long constants: 4,096 rows of counts
+such as `1234/5678` took only 33,000 steps, but 21 MB. Decimals and percentages share theirs.
+Answering keeps every step's result, so its memory grows with the square of a chain's length, to
+1.4 GB for 20,000 factors.
 
 | Network | Steps | Time and memory to compile |
 |-|-:|-|
