@@ -90,6 +90,16 @@ test "the example gives what README.md shows" with scenarios {
   })
 }
 
+test "the example's program is refused with two digits swapped" with scenarios {
+  with_tool(() => {
+    write_file("maize", maize)
+    expect run_command("compile maize -o phone").exit_code == 0
+    write_file("copy", bytes_of("phone").replace("r9 = 19\n", "r9 = 91\n"))
+    expect run_command("run copy rainfall=low soil=sandy")
+      == complaint(1, "copy: the program is damaged, since its checksum doesn't match")
+  })
+}
+
 test "a factor whose name begins with a dash is observed after --" with scenarios {
   with_tool(() => {
     write_file("dashed", field.replace("pests", "-pests"))
