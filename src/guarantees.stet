@@ -10,7 +10,7 @@ import ./factors { Observation }
 import ./listing
 import ./meaning { World, chance_of, first_world, state_count, states_of }
 import ./network { Network }
-import ./program { Answer }
+import ./program { Answer, Program }
 import ./ratio { Ratio }
 import ./scaling { scale_of, sum_of_worlds, table_weight, weight, world_weight }
 import ./sums
@@ -43,6 +43,25 @@ pub proof fn saved_answers_are_exact(network: Network, order: [Size], seen: List
   }
 
   answers_are_exact(network, order, seen)
+}
+
+// A saved program with any one byte changed is never read as a program, so it gives no answer.
+pub proof fn changed_byte_is_refused(program: Program, file: Str, at: Size, byte: u8) {
+  claim if listing.write(program) returns text
+      and at < text.size
+      and byte != text[at]
+      and file == text.bytes.with_item_at(at, byte) {
+    not listing.parse(file) returns _
+  }
+}
+
+// Nor is one that's cut short anywhere.
+pub proof fn cut_program_is_refused(program: Program, file: Str) {
+  claim if listing.write(program) returns text
+      and file.size < text.size
+      and text.starts_with(file) {
+    not listing.parse(file) returns _
+  }
 }
 
 // A factor that wasn't observed is summed over all of its states.

@@ -1,4 +1,4 @@
-import random
+import random { Rng }
 import ./compiler
 import ./model { Model }
 import ./network_file
@@ -17,11 +17,28 @@ const sample = """
 
   """
 
+fn draw_program(edit rng: Rng) -> Program {
+  network = network_file.parse(Model.draw(edit rng).file()).network
+  compiler.compile(network, order.choose(network).order)
+}
+
 test "a compiled program reads back as it was written" (seed: u64) {
   var rng = random.new(seed)
-  network = network_file.parse(Model.draw(edit rng).file()).network
-  program = compiler.compile(network, order.choose(network).order)
+  program = draw_program(edit rng)
   expect parse(write(program)) == program
+}
+
+test "a program is refused if a byte is changed, lost or added" (seed: u64, byte: u8) {
+  var rng = random.new(seed)
+  whole = write(draw_program(edit rng)).into_bytes()
+  at = rng.below(whole.size)
+  for changed in [
+    concat([whole[..at], [byte], whole[at + 1..]]),
+    concat([whole[..at], whole[at + 1..]]),
+    concat([whole[..at + 1], [byte], whole[at + 1..]]),
+  ] {
+    if changed != whole { expect parse(lines.decode(changed)) fails Refusal { .. } }
+  }
 }
 
 test "a listing is written as it was read, however long its constants" {

@@ -133,9 +133,19 @@ fn bytes_of(path: Str) -> List<u8> { read_file_bytes(path) else panic("the file 
 test "a program that's cut short at any byte is refused" with scenarios {
   with_accents(() => {
     whole = bytes_of("phone")
-    for size in 0..whole.size - 1 {
+    for size in 0..whole.size {
       write_file("cut", whole[..size])
       expect run_command("run cut") is CommandResult { exit_code: 1, stdout: "", .. }
+    }
+  })
+}
+
+test "a program with a bit flipped in any byte is refused" with scenarios {
+  with_accents(() => {
+    whole = bytes_of("phone")
+    for at, byte in whole {
+      write_file("flipped", concat([whole[..at], [byte ^ 1], whole[at + 1..]]))
+      expect run_command("run flipped") is CommandResult { exit_code: 1, stdout: "", .. }
     }
   })
 }
