@@ -1,9 +1,6 @@
 # Notes
 
 ## Open questions
-- SPEC.md doesn't say what the phone runs. The program is written as plain text that needs only whole numbers of any size, so that an app in any language can evaluate it. Does the lender's app want source code in its own language instead?
-- SPEC.md gives no format for a network, so this project has its own. Do the agronomists already keep theirs in another, such as BIF?
-- How does a program reach the phone? It has no checksum, so one changed digit gives a wrong answer that looks right: in the example, 19 to 18 turns 66.0% into 65.9%. A checksum would catch that, but every phone's app would have to check it, and programs already saved would need compiling again.
 - How large a program can the phones hold? Today a large one only gets a warning, from about a million steps, and digits aren't counted (README.md, Size). Should `compile` report bytes too, or refuse a program above some size?
 
 ## Rules that must always hold
@@ -12,6 +9,8 @@
 3. Observations that can't happen together are reported as impossible, and no others are.
 4. A table is refused if any of its rows doesn't total exactly one.
 5. The phone gets one fixed list of additions and multiplications, and needs nothing else to answer.
+6. A saved program with any one byte changed, or cut short anywhere, never gives an answer.
+7. A program just as `compile` saved it is always accepted, and still gives exactly the chances that my tables define.
 
 ## Other rules that a user would notice
 - Any factor may be observed, even the one that's asked about. Observing one factor in two different states is impossible.
@@ -24,4 +23,5 @@
 - A percentage is rounded to a tenth, with ties going to even. Only a certainty is shown as 0.0% or 100.0%, and a near one as <0.1% or >99.9%.
 - A program is saved whole or not at all, and never over its own network. A refused network leaves the earlier program in place.
 - If the program is saved to standard output, the report goes to standard error.
-- `run` refuses a program that's cut short or malformed, but there's no checksum, so it can't notice a changed digit.
+- `run` checks a program's first line, then its last line and checksum, and then the lines between. So damage to the first line is reported as not being a program, or as an older one to compile again.
+- A program with no finished line that begins with `end` and a space is "incomplete". One with a wrong checksum, or with anything else in or after that line, is "damaged".

@@ -40,7 +40,7 @@ can't be read or saved, and 3 if `run` is given impossible observations.
 
 ## Evaluating a program on a phone
 
-A program is plain text. It begins with `croprisk program 1`, and lists the factors and their states.
+A program is plain text. It begins with `croprisk program 2`, and lists the factors and their states.
 Then come the steps, which are done once each, in order, and the outputs:
 
 | Line | Meaning |
@@ -49,7 +49,21 @@ Then come the steps, which are done once each, in order, and the outputs:
 | `r1 = input pests=absent` | 0 if pests were observed in another state, and otherwise 1. So **every input of an unobserved factor is 1.** |
 | `r2 = r0 * r1`, `r3 = r1 + r2` | The product or the sum of two earlier steps. |
 | `output yield: r2 r3` | A weight for each state of the factor that was asked about. |
-| `end` | The last line. Refuse a copy that doesn't have it. |
+| `end 13f726a8` | The last line, with the checksum of every byte before it. |
+
+**Check the copy before you answer from it.** Read it as bytes, so that no line ends are converted,
+and refuse it unless all of these hold:
+
+1. It begins with `croprisk program 2` and LF. One that begins with `croprisk program 1` has no
+   checksum, and its network has to be compiled again.
+2. Its last 13 bytes are `end`, a space, eight lower-case hexadecimal digits and LF, and the byte
+   before them is LF.
+3. The digits, with any leading zeros, are the CRC-32 of every byte before those 13. That's the
+   CRC-32 of zip and PNG, as in `java.util.zip.CRC32` or `zlib.crc32`, which for the nine bytes
+   `123456789` is `cbf43926`.
+
+So a copy with an added comment, or with its line ends converted, is refused too. The checksum
+catches accidents and not forgery, since anyone who edits a program can work out its new checksum.
 
 **Refuse an observation whose factor or state isn't listed,** byte for byte. The inputs would take a
 misspelled factor as unobserved, and a misspelled state as impossible.

@@ -1,17 +1,34 @@
 // The exact text of a saved program, as README.md describes it, for claims to use. It spells out
 // its own keywords and signs, so that a slip which the writer and the reader share is still caught.
+import codec
+import crc
 import ./factors { Factor }
 import ./lines { ended }
 import ./program { Program }
 import ./steps { Register, Step }
 
-pub spec fn text_of(program: Program) -> [u8] { ended(lines_of(program)) }
+pub spec fn text_of(program: Program) -> [u8] {
+  covered_text(program) + checksum_line(covered_text(program)) + "\n"
+}
 
-pub spec fn lines_of(program: Program) -> [[u8]] {
-  ["croprisk program 1".bytes]
+// All that comes before the last line.
+pub spec fn covered_text(program: Program) -> [u8] { ended(covered_lines(program)) }
+
+pub spec fn covered_lines(program: Program) -> [[u8]] {
+  ["croprisk program 2".bytes]
     + factor_lines(program)
     + step_lines(program)
-    + [output_line(program), "end".bytes]
+    + [output_line(program)]
+}
+
+pub spec fn checksum_line(covered: [u8]) -> [u8] {
+  "end " + codec.hex_of(big_endian_bytes(crc.crc32_of(0, covered), 4))
+}
+
+// The file's last line, of 13 bytes with its LF, has the checksum of every byte before it.
+pub spec fn is_intact(file: [u8]) -> Bool {
+  last = file.size - 13
+  last > 0 and file[last - 1] == '\n' and file[last..] == checksum_line(file[..last]) + "\n"
 }
 
 pub spec fn factor_lines(program: Program) -> [[u8]] {

@@ -1,19 +1,23 @@
 // A program as text, which is what goes on the phone. README.md describes it.
 part proofs/listing
 
+import codec
+import crc
 import ./factors {
   Factor, Observation, find_factor, have_distinct_names, parse_factor, parse_observation,
 }
 import ./fraction { parse_whole }
 import ./layout {
-  factor_line, factor_lines, output_line, output_words, register_word, right_side, step_line,
-  step_lines, text_of,
+  checksum_line, covered_text, factor_line, factor_lines, is_intact, output_line, output_words,
+  register_word, right_side, step_line, step_lines, text_of,
 }
 import ./lines { Line, Mistake, Refusal, content_lines, cut_word, ended, is_plain, is_word }
 import ./program { Program }
 import ./steps { Operator, Register, Step }
 
-const heading = "croprisk program 1"
+const heading = "croprisk program 2"
+const heading_without_checksum = "croprisk program 1"
+const ending_size = "end 01234567\n".size
 
 pub fn write(program: Program) -> Text {
   claim never panics except ["deep recursion"]
@@ -35,7 +39,17 @@ pub fn write(program: Program) -> Text {
 
   outputs = program.outputs.map(register => "r{register}").join(" ")
   prove outputs == output_words(program).join(" ")
-  text + "output {program.factors[program.target].name}: {outputs}\nend\n"
+  text += "output {program.factors[program.target].name}: {outputs}\n"
+  prove text == covered_text(program)
+  text += ending(text)
+  text
+}
+
+// The last line, which has the checksum of every byte before it.
+fn ending(covered: [u8]) -> Text {
+  claim result == checksum_line(covered) + "\n"
+
+  "end {codec.hex(crc.crc32(0, covered).be_bytes())}\n"
 }
 
 fn step_text(factors: [Factor], step: Step) -> Text {
@@ -59,6 +73,8 @@ pub fn parse(file: Str) -> Program {
     }
   }
 
+  claim if succeeds { is_intact(file) }
+
   all_lines = content_lines(file)
   prove every written: Program {
     if have_distinct_names(written.factors) and file == text_of(written) {
@@ -68,22 +84,49 @@ pub fn parse(file: Str) -> Program {
     text_splits_into_lines(written)
   }
 
+  check_heading(all_lines)
+  check_ending(file)
   parse_lines(all_lines)
 }
 
+fn check_heading(all_lines: [Line]) {
+  first = all_lines.first()?.text
+  if first == heading_without_checksum {
+    fail Refusal {
+      line: none,
+      message: "this older program has no checksum, so compile its network again",
+    }
+  }
+
+  if first != heading {
+    fail Refusal { line: none, message: "a compiled program begins with `{heading}`" }
+  }
+}
+
+fn check_ending(file: Str) {
+  claim succeeds == is_intact(file)
+
+  // A factor's line may finish with the same two words, so these have to begin their line.
+  covered = file.bytes.first_items(max(file.size - ending_size, 0))
+  if covered.ends_with("\n") and file.bytes[covered.size..] == ending(covered) { return }
+
+  // A copy that was cut short has lost at least the LF of its last line.
+  if file.cut_last_text("\nend ").1 is some(rest) and rest.has('\n') {
+    fail Refusal { line: none, message: "the program is damaged, since its checksum doesn't match" }
+  }
+
+  fail Refusal { line: none, message: "the program is incomplete" }
+}
+
+// The first line and the last have been checked already.
 fn parse_lines(all_lines: [Line]) -> Program {
   claim never panics except ["deep recursion"]
   claim every written: Program {
     if spell(all_lines, written) { succeeds and result == written }
   }
 
-  if all_lines.first()?.text != heading {
-    fail Refusal { line: none, message: "a compiled program begins with `{heading}`" }
-  }
-
-  // Without the last line, a copy that was cut short could have r1 as an output in place of r123.
-  if all_lines.size < 3 or all_lines.last()?.text != "end" {
-    fail Refusal { line: none, message: "the program is incomplete" }
+  if all_lines.size < 3 {
+    fail Refusal { line: all_lines.last()?.number, message: "the program is incomplete" }
   }
 
   var factors = List<Factor>(), steps = List<Step>()

@@ -71,7 +71,72 @@ test "run answers from the saved program alone" with scenarios {
     expect run_command("run phone pests=some")
       == complaint(2, "pests has no state `some`, only: absent present")
     expect run_command("run field")
-      == complaint(1, "field: a compiled program begins with `croprisk program 1`")
+      == complaint(1, "field: a compiled program begins with `croprisk program 2`")
+  })
+}
+
+const farm = """
+  factor pests: absent present
+    3/4 1/4
+  factor yield given pests: poor good
+    absent: 10% 90%
+    present: 0.7 0.3
+  ask yield
+  case infested: pests=present
+
+  """
+
+const farm_program = """
+  croprisk program 2
+  factor pests: absent present
+  factor yield: poor good
+  r0 = 3
+  r1 = input pests=absent
+  r2 = input pests=present
+  r3 = 9
+  r4 = 7
+  r5 = input yield=poor
+  r6 = input yield=good
+  r7 = r0 * r1
+  r8 = r3 * r7
+  r9 = r2 * r4
+  r10 = r0 * r2
+  r11 = r7 + r9
+  r12 = r8 + r10
+  r13 = r5 * r11
+  r14 = r6 * r12
+  output yield: r13 r14
+  end 13f726a8
+
+  """
+
+test "a program is saved with its checksum, and then gives answers" with scenarios {
+  with_tool(() => {
+    write_file("farm", farm)
+    expect run_command("compile farm -o phone").exit_code == 0
+    expect read_file("phone") == farm_program
+    expect run_command("run phone yield=poor")
+      == CommandResult { stdout: "yield=poor  100.0%  1\nyield=good    0.0%  0\n" }
+    write_file("copy", farm_program)
+    expect run_command("run copy")
+      == CommandResult { stdout: "yield=poor   25.0%  1/4\nyield=good   75.0%  3/4\n" }
+  })
+}
+
+test "a damaged, an older and a malformed program are each refused as that" with scenarios {
+  with_tool(() => {
+    write_file("copy", farm_program.replace("r0 = 3", "r0 = 8"))
+    expect run_command("run copy")
+      == complaint(1, "copy: the program is damaged, since its checksum doesn't match")
+    write_file("old", farm_program.replace("program 2", "program 1").replace(" 13f726a8", ""))
+    expect run_command("run old")
+      == complaint(1, "old: this older program has no checksum, so compile its network again")
+    write_file(
+      "odd",
+      farm_program.replace("r0 = 3", "r0 = r1 + r2").replace("13f726a8", "0e210c09"),
+    )
+    expect run_command("run odd")
+      == complaint(1, "odd:4: `r1` isn't the register of an earlier step")
   })
 }
 
@@ -115,7 +180,7 @@ test "a file that isn't UTF-8 is refused, with its line" with scenarios {
     // An editor that saves in Windows-1252 writes a degree sign as this one byte.
     write_file("windows", concat([field, "\n# over 30", [0xb0], "C"]))
     expect run_command("compile windows") == complaint(1, "windows:10: this line isn't UTF-8 text")
-    write_file("cut", "croprisk program 1\nfactor mbũ".bytes[..29])
+    write_file("cut", "croprisk program 2\nfactor mbũ".bytes[..29])
     expect run_command("run cut") == complaint(1, "cut:2: this line isn't UTF-8 text")
   })
 }

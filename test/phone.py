@@ -10,6 +10,7 @@ import random
 import re
 import subprocess
 import sys
+import zlib
 from collections import Counter, namedtuple
 from fractions import Fraction
 
@@ -28,6 +29,10 @@ Factor = namedtuple("Factor", "name states causes rows")
 
 
 class UnknownObservation(Exception):
+    pass
+
+
+class RefusedProgram(Exception):
     pass
 
 
@@ -67,11 +72,20 @@ def compile_network(factors, target, cases=()):
     return croprisk("compile", "network", "-o", "program")
 
 
+def checked_lines(saved):
+    """Takes a program's bytes. Returns the lines between its first and its last, if it's intact."""
+    covered, ending = saved[:-13], saved[-13:]
+    if not covered.startswith(b"croprisk program 2\n"):
+        raise RefusedProgram("this isn't a program, or its network has to be compiled again")
+    if not covered.endswith(b"\n") or ending != b"end %08x\n" % zlib.crc32(covered):
+        raise RefusedProgram("the program is damaged or cut short")
+    return covered.decode("utf-8").split("\n")[1:-1]
+
+
 def phone_answer(seen):
     """Takes (factor, state) pairs. Returns each state's chance, or None if they're impossible."""
-    with open("program", encoding="utf-8") as file:
-        heading, *body, output, end = file.read().splitlines()
-    assert (heading, end) == ("croprisk program 1", "end")
+    with open("program", "rb") as file:
+        *body, output = checked_lines(file.read())
     declarations = itertools.takewhile(lambda line: line.startswith("factor "), body)
     factors = dict(line[len("factor ") :].split(": ") for line in declarations)
     for factor, state in seen:
@@ -126,6 +140,18 @@ def check_refused(seen):
     except UnknownObservation:
         return
     raise AssertionError(f"the phone answered {chances} for {seen}")
+
+
+def check_copy_refused(copy):
+    """Neither the phone nor the run command may answer from these bytes."""
+    with open("program", "wb") as file:
+        file.write(copy)
+    assert croprisk("run", "program", exit_code=1).stdout == "", copy
+    try:
+        chances = phone_answer([])
+    except RefusedProgram:
+        return
+    raise AssertionError(f"the phone answered {chances} from {copy}")
 
 
 def visit_every_world(factors, target, seen):
@@ -222,6 +248,21 @@ def test_misspelled_observation_is_refused():
     check_refused([("f0", "Yes")])
 
 
+def test_damaged_copy_is_refused():
+    factors = yes_or_no_network([[]])
+    compile_network(factors, factors[0])
+    with open("program", "rb") as file:
+        saved = file.read()
+    for at, byte in enumerate(saved):
+        check_copy_refused(saved[:at])
+        check_copy_refused(saved[:at] + bytes([byte ^ 1]) + saved[at + 1 :])
+    check_copy_refused(saved + b"# for Nakuru\n")
+    check_copy_refused(saved.replace(b"\n", b"\r\n"))
+    check_copy_refused(saved[:-13].replace(b"program 2", b"program 1") + b"end\n")
+    inside_a_line = b"croprisk program 2\nfactor f0: no "
+    check_copy_refused(inside_a_line + b"end %08x\n" % zlib.crc32(inside_a_line))
+
+
 def test_long_chain_stays_exact():
     factors = yes_or_no_network([[]] + [[at] for at in range(2999)])
     warning = compile_network(factors, factors[-1]).stderr
@@ -286,6 +327,7 @@ def test_any_shape_with_a_small_program_compiles_in_time():
 test_drawn_networks_match_every_world()
 test_small_grid_matches_every_world()
 test_misspelled_observation_is_refused()
+test_damaged_copy_is_refused()
 test_long_chain_stays_exact()
 test_tangled_network_compiles_with_a_warning()
 test_many_signs_of_a_few_causes_compile_with_a_warning()

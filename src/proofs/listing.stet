@@ -1,6 +1,10 @@
 // Why the text of a program splits back into the lines and the words that it was made from.
 part of listing
 
+spec fn lines_of(program: Program) -> [[u8]] {
+  layout.covered_lines(program) + [checksum_line(covered_text(program))]
+}
+
 // These are the program's lines.
 spec fn spell(all: [Line], program: Program) -> Bool {
   have_distinct_names(program.factors)
@@ -11,7 +15,6 @@ spec fn spell(all: [Line], program: Program) -> Bool {
       all[1 + program.factors.size + at].text == step_line(program.factors, at, step)
     })
     and all[all.size - 2].text == output_line(program)
-    and all[all.size - 1].text == "end"
     and every line in all { is_plain(line.text) }
 }
 
@@ -75,9 +78,9 @@ proof fn outputs_split(program: Program) {
 }
 
 proof fn text_splits_into_lines(program: Program) {
-  claim text_of(program).line_list() == layout.lines_of(program)
+  claim text_of(program).line_list() == lines_of(program)
     and not text_of(program).starts_with("\u{feff}")
-  claim every line in layout.lines_of(program) { is_plain(line) }
+  claim every line in lines_of(program) { is_plain(line) }
 
   prove every factor in program.factors { is_plain(factor_line(factor)) } by {
     states_split(factor)
@@ -88,7 +91,7 @@ proof fn text_splits_into_lines(program: Program) {
   }
 
   prove is_plain(output_line(program)) by { outputs_split(program) }
-  prove every line in layout.lines_of(program) { is_plain(line) }
+  prove every line in lines_of(program) { is_plain(line) }
 
-  lines.ended_lines_split(layout.lines_of(program))
+  lines.ended_lines_split(lines_of(program))
 }
