@@ -64,6 +64,7 @@ and refuse it unless all of these hold:
 
 So a copy with an added comment, or with its line ends converted, is refused too. The checksum
 catches accidents and not forgery, since anyone who edits a program can work out its new checksum.
+It catches any one changed byte, and misses about one in four billion copies with wider damage.
 
 **Refuse an observation whose factor or state isn't listed,** byte for byte. The inputs would take a
 misspelled factor as unobserved, and a misspelled state as impossible.
@@ -88,6 +89,8 @@ and add them up. src/guarantees.stet has the main claims.
 
 **The saved text** is exactly what src/layout.stet spells out, which is the format above. The reader
 that `run` uses never refuses it, and gets the same program back, so it gives those same answers.
+That reader accepts only a file that ends with its own checksum, and never a saved text that has any
+one byte changed or is cut short anywhere.
 
 **Networks:**
 
@@ -104,7 +107,7 @@ that `run` uses never refuses it, and gets the same program back, so it gives th
 
 - That a valid network file is accepted, and that its headings, row labels, `ask` and cases are
   matched to the right factors and states. The proofs about answers start from the tables as read.
-- That `run` refuses a program that's cut short or malformed, and what each refusal says.
+- That `run` refuses an older program or a malformed one, and what each refusal says.
 - The command line, saving the file whole, and all that's printed, including the percentages and
   that fractions are in lowest terms.
 - That the order is a good one, that the size is reported rightly, and that the warning comes for

@@ -53,6 +53,11 @@ pub proof fn changed_byte_is_refused(program: Program, file: Str, at: Size, byte
       and file == text.bytes.with_item_at(at, byte) {
     not listing.parse(file) returns _
   }
+
+  if listing.write(program) returns text and at < text.size and byte != text[at] {
+    listing.text_is_intact(program)
+    listing.change_is_not_intact(text, at, byte)
+  }
 }
 
 // Nor is one that's cut short anywhere.
@@ -61,6 +66,10 @@ pub proof fn cut_program_is_refused(program: Program, file: Str) {
       and file.size < text.size
       and text.starts_with(file) {
     not listing.parse(file) returns _
+  }
+
+  if listing.write(program) returns text and file.size < text.size {
+    listing.cut_is_not_intact(program, file.size)
   }
 }
 

@@ -78,10 +78,11 @@ pub fn parse(file: Str) -> Program {
   all_lines = content_lines(file)
   prove every written: Program {
     if have_distinct_names(written.factors) and file == text_of(written) {
-      spell(all_lines, written)
+      spell(all_lines, written) and is_intact(file)
     }
   } by {
     text_splits_into_lines(written)
+    text_is_intact(written)
   }
 
   check_heading(all_lines)

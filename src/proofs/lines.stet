@@ -17,3 +17,21 @@ pub proof fn joined_words_split(words: [[u8]]) {
 
   if words.size > 1 { joined_words_split(words[1..]) }
 }
+
+// In text that's joined from plain lines, whatever follows a line break begins one of those lines.
+pub proof fn break_begins_line(all: [[u8]], at: Int) {
+  require every line in all { is_plain(line) }
+  require 0 < at < ended(all).size, ended(all)[at - 1] == '\n'
+  claim any line in all { line[0] == ended(all)[at] }
+
+  prove all == [all[0]] + all[1..]
+  prove ended(all) == all[0] + "\n" + ended(all[1..])
+
+  if at > all[0].size + 1 {
+    break_begins_line(all[1..], at - all[0].size - 1)
+  } else {
+    prove at == all[0].size + 1
+    prove all[1..] == [all[1]] + all[2..]
+    prove all[1][0] == ended(all)[at]
+  }
+}
