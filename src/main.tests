@@ -185,6 +185,14 @@ test "a file that isn't UTF-8 is refused, with its line" with scenarios {
   })
 }
 
+test "a lone carriage return can't hide an observation in a comment" with scenarios {
+  with_tool(() => {
+    write_file("farm", farm.replace("infested: ", "infested: # from the visit\r"))
+    expect run_command("compile farm")
+      == complaint(1, "farm:7: this line has a carriage return with no line feed after it")
+  })
+}
+
 fn with_accents(scene: fn()) {
   with_tool(() => {
     write_file("field", field.replace("pests", "mbũri").replace("good", "≥2t"))
