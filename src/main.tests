@@ -180,6 +180,8 @@ test "a file that isn't UTF-8 is refused, with its line" with scenarios {
     // An editor that saves in Windows-1252 writes a degree sign as this one byte.
     write_file("windows", concat([field, "\n# over 30", [0xb0], "C"]))
     expect run_command("compile windows") == complaint(1, "windows:10: this line isn't UTF-8 text")
+    write_file("both", concat(["\r", field, [0xb0]]))
+    expect run_command("compile both") == complaint(1, "both:9: this line isn't UTF-8 text")
     write_file("cut", "croprisk program 2\nfactor mbũ".bytes[..29])
     expect run_command("run cut") == complaint(1, "cut:2: this line isn't UTF-8 text")
   })

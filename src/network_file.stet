@@ -25,6 +25,11 @@ type Draft {
 pub fn parse(file: Str) -> NetworkFile {
   claim never panics except ["deep recursion", fraction.exact_quotient]
 
+  // No carriage return starts a line for an editor without also starting one here.
+  claim if succeeds {
+    every at, byte in file.bytes { byte != '\r' or file.bytes.get(at + 1) == '\n' }
+  }
+
   all_lines = content_lines(file)
   var draft = Draft {}, rest = all_lines[..]
   while rest is [line, ..] {

@@ -84,6 +84,31 @@ test "any other mistake is refused, with its line" {
   expect refusal_of(small.replace(from, to)) == Refusal { line, message }
 }
 
+fn lone_return_on(line: Int) -> Refusal {
+  Refusal { line, message: "this line has a carriage return with no line feed after it" }
+}
+
+test "a carriage return anywhere is refused with its line, unless a line feed follows" {
+  file = "# maize\n\n{small} # from the visit".replace("\n", each("\n", "\r\n"))
+  var line = 1
+  for at in 0..=file.size {
+    (before, after) = (file[..at], file[at..])
+    ends_line = after.starts_with("\n") and not before.ends_with("\r")
+    expect refusal_of("{before}\r{after}") == if ends_line { none } else { lone_return_on(line) }
+    if after.starts_with("\n") { line += 1 }
+  }
+}
+
+test "the first lone carriage return is reported ahead of any other mistake" {
+  expect refusal_of("query yield\r\n\n# one\r two\n\r") == lone_return_on(3)
+}
+
+test "a drawn network reads the same with CR LF" (seed: u64) {
+  var rng = random.new(seed)
+  file = Model.draw(edit rng).file() + "\n"
+  expect parse(file.replace("\n", "\r\n")) == parse(file)
+}
+
 test "a network has to ask something" {
   expect refusal_of(each("", "factor a: b\n 1"))
     == Refusal { line: none, message: "there's no line `ask FACTOR`" }
