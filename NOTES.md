@@ -1,6 +1,7 @@
 # Notes
 
 ## Open questions
+- Should a network's comment also be refused for a form feed, a vertical tab, U+0085, U+2028 or U+2029? A few editors start a line at those too, so they could hide text as a lone carriage return would. Today they're part of the comment.
 - How large a program can the phones hold? Today a large one only gets a warning, from about a million steps, and digits aren't counted (README.md, Size). Should `compile` report bytes too, or refuse a program above some size?
 
 ## Rules that must always hold
@@ -18,8 +19,8 @@
 - To observe a factor whose name begins with `-`, put `--` before the observations. Without it, the command is refused.
 - An impossible sample case is reported, and `compile` still succeeds.
 - A name is one word, with no `:`, `=`, `,`, `#` or control character. Names are compared byte for byte, so upper and lower case differ, and a no-break space is part of a name.
-- A line ends with LF or CR LF. A `#` anywhere begins a comment, even inside a word or a case's name.
-- A refused file's first mistake is reported, with its line. Both kinds of file are UTF-8, and that's checked first.
+- A `#` anywhere begins a comment, even inside a word or a case's name.
+- A refused file's first mistake is reported, with its line, counted by LFs. Both kinds of file are UTF-8, and that's checked first. A network is checked next for a lone carriage return, ahead of any other mistake.
 - A percentage is rounded to a tenth, with ties going to even. Only a certainty is shown as 0.0% or 100.0%, and a near one as <0.1% or >99.9%.
 - A program is saved whole or not at all, and never over its own network. A refused network leaves the earlier program in place.
 - If the program is saved to standard output, the report goes to standard error.

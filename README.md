@@ -37,6 +37,8 @@ can't be read or saved, and 3 if `run` is given impossible observations.
   a chance for each state, and has to total exactly one, so write a third as `1/3` and not `0.333`.
 - `ask` names the one factor whose chances are wanted.
 - `case` names a sample, and lists what was observed. Every factor that it leaves out is summed over.
+- A line ends with LF or CR LF. Any other carriage return is refused, even in a comment, since an
+  editor may show what follows it as a line of its own.
 
 ## Evaluating a program on a phone
 
@@ -96,6 +98,7 @@ one byte changed or is cut short anywhere.
 
 - A network that's accepted has a row for every combination of each factor's causes, and each row
   has one chance for each state. A row of fractions is accepted exactly when it totals one.
+- A network that's accepted has no carriage return without an LF right after it.
 - A decimal, a percentage or a fraction is read as exactly the number that's written, with any
   number of digits, and no other word is read as a chance.
 - A word is taken as an observation exactly when it's a factor's name, `=` and one of its states.

@@ -29,8 +29,23 @@ pub fn decode(file: [u8]) -> Str {
 
   if file.utf8() is some(text) { return text }
   valid_size = file.find_invalid_utf8() else panic("what isn't UTF-8 has an invalid byte")
-  line = 1 + file[..valid_size].count(byte => byte == '\n')
-  fail Refusal { line, message: "this line isn't UTF-8 text" }
+  fail refusal_after(file[..valid_size], "this line isn't UTF-8 text")
+}
+
+// An editor may start a new line at a lone CR, and so show part of a comment as if it counted.
+pub fn check_line_ends(file: [u8]) {
+  claim succeeds == every at, byte in file { byte != '\r' or file.get(at + 1) == '\n' }
+
+  for at, byte in file {
+    if byte == '\r' and file.get(at + 1) != '\n' {
+      fail refusal_after(file[..at], "this line has a carriage return with no line feed after it")
+    }
+  }
+}
+
+// Blames the line of the byte that follows these.
+fn refusal_after(earlier: [u8], message: Str) -> Refusal {
+  Refusal { line: 1 + earlier.count(byte => byte == '\n'), message }
 }
 
 // Leaves out blank lines, and comments, which begin with #.

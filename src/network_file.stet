@@ -5,7 +5,7 @@ import ./factors {
   Factor, Observation, find_factor, have_distinct_names, parse_factor, parse_observation,
 }
 import ./fraction { Fraction }
-import ./lines { Line, Mistake, Refusal, content_lines, cut_word }
+import ./lines { Line, Mistake, Refusal, check_line_ends, content_lines, cut_word }
 import ./network { Network, are_whole, has_every_row, is_label }
 import ./tables { Row, Table }
 
@@ -30,6 +30,7 @@ pub fn parse(file: Str) -> NetworkFile {
     every at, byte in file.bytes { byte != '\r' or file.bytes.get(at + 1) == '\n' }
   }
 
+  check_line_ends(file)
   all_lines = content_lines(file)
   var draft = Draft {}, rest = all_lines[..]
   while rest is [line, ..] {
