@@ -2,7 +2,6 @@
 
 ## Open questions
 - Should a network's comment also be refused for a form feed, a vertical tab, U+0085, U+2028 or U+2029? A few editors start a line at those too, so they could hide text as a lone carriage return would. Today they're part of the comment.
-- How large a program can the phones hold? Today a large one only gets a warning, from about a million steps, and digits aren't counted (README.md, Size). Should `compile` report bytes too, or refuse a program above some size?
 
 ## Rules that must always hold
 1. The compiled program gives exactly the chance that my tables define, whatever was observed.
@@ -12,6 +11,7 @@
 5. The phone gets one fixed list of additions and multiplications, and needs nothing else to answer.
 6. A saved program with any one byte changed, or cut short anywhere, never gives an answer.
 7. A program just as `compile` saved it is always accepted, and still gives exactly the chances that my tables define.
+8. The number of bytes that's reported is the size of the file that's saved.
 
 ## Other rules that a user would notice
 - Any factor may be observed, even the one that's asked about. Observing one factor in two different states is impossible.

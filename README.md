@@ -7,8 +7,9 @@ additions and multiplications that a phone can evaluate offline. Its answers are
     tmp/croprisk compile examples/maize.network -o tmp/maize.program
     tmp/croprisk run tmp/maize.program rainfall=low soil=sandy
 
-`compile` prints the elimination order that it chose, the program's size and the answers to the
-network's sample cases. With `-o`, it saves the program. `run` answers from that file alone:
+`compile` prints the elimination order that it chose, the program's size in steps and in bytes, and
+the answers to the network's sample cases. With `-o`, it saves the program. `run` answers from that
+file alone:
 
     yield=poor   66.0%  33/50
     yield=fair   26.5%  2123/8000
@@ -113,9 +114,9 @@ one byte changed or is cut short anywhere.
 - That `run` refuses an older program or a malformed one, and what each refusal says.
 - The command line, saving the file whole, and all that's printed, including the percentages and
   that fractions are in lowest terms.
-- That the order is a good one, that the size is reported rightly, and that the warning comes for
-  the right networks. The proofs allow any order and any size, and only say that a warning, if
-  there's one, is printed before compiling starts.
+- That the order is a good one, that the steps and the bytes are reported rightly, and that the
+  warning comes for the right networks. The proofs allow any order and any size, and only say that a
+  warning, if there's one, is printed before compiling starts.
 - That another evaluator which follows this page gets the same answers. A phone's own app isn't
   covered by any proof.
 
@@ -133,9 +134,14 @@ depends on how tangled the network is, and can grow exponentially. There's no li
 warns first if the tables that it makes on the way will have over a million entries in all. A
 program has at most one step for each.
 
-Neither the size that's reported nor the warning counts digits. A table's chances are all put over
-one denominator, so rows with many different denominators make long constants: 4,096 rows of counts
-such as `1234/5678` took only 33,000 steps, but 21 MB. Decimals and percentages share theirs.
+To tell whether a program fits on a phone, go by the bytes at the end of the size line. They're the
+size of the saved file, and are given with or without `-o`:
+
+    Size: 146 steps (16 inputs, 16 constants, 38 additions, 76 multiplications), 2,665 bytes
+
+Neither the steps nor the warning count digits. A table's chances are all put over one denominator,
+so rows with many different denominators make long constants: 4,096 rows of counts such as
+`1234/5678` took only 33,000 steps, but 21 MB. Decimals and percentages share theirs.
 Answering keeps every step's result, so its memory grows with the square of a chain's length, to
 1.4 GB for 20,000 factors.
 

@@ -8,6 +8,7 @@ import ./lines { Refusal }
 import ./listing
 import ./network_file
 import ./order
+import ./program { Program }
 import ./report
 
 // Compiles a Bayesian network into additions and multiplications.
@@ -53,13 +54,18 @@ fn compile(source: cli.File, out: cli.File?) -> u8 {
 
   // This is asked first, since a save replaces the file.
   saves_to_stdout = out is some(saved) and io.is_same_file(saved.path(), "/dev/stdout")
-  if out is some(saved) {
-    io.save_or_print(saved.path(), add => add(listing.write(program)))
-  }
-
-  summary = report.summary(plan, program, file.cases)
+  byte_count = save_and_measure(program, out)
+  summary = report.summary(plan, program, byte_count, file.cases)
   if saves_to_stdout { io.print_error(summary.trim_suffix("\n")) } else { print(summary) }
   0
+}
+
+// Returns the size of the program's file, even if there's nowhere to save it. The text may be huge,
+// so it's dropped here, before the cases are answered.
+fn save_and_measure(program: Program, out: cli.File?) -> Size {
+  text = listing.write(program)
+  if out is some(saved) { io.save_or_print(saved.path(), add => add(text)) }
+  text.size
 }
 
 fn run(source: cli.File, words: [Text]) -> u8 {

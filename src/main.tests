@@ -18,7 +18,7 @@ const field = """
 
 const field_report = """
   Order (fewest new links): pests
-  Size: 14 steps (4 inputs, 3 constants, 1 addition, 6 multiplications)
+  Size: 14 steps (4 inputs, 3 constants, 1 addition, 6 multiplications), 323 bytes
 
   Case unvisited: nothing observed
     yield=failed   17.5%  7/40
@@ -123,6 +123,27 @@ test "a program is saved with its checksum, and then gives answers" with scenari
   })
 }
 
+const farm_report = """
+  Order (fewest new links): pests
+  Size: 15 steps (4 inputs, 3 constants, 2 additions, 6 multiplications), 333 bytes
+
+  Case infested: pests=present
+    yield=poor   70.0%  7/10
+    yield=good   30.0%  3/10
+
+  """
+
+test "the size is that of the saved file in bytes, whether or not it's saved" with scenarios {
+  (name, line_end, size) = each(("pests", "\n", 333), ("mbũri", "\r\n", 336))
+  with_tool(() => {
+    write_file("farm", farm.replace("pests", name).replace("\n", line_end))
+    reported = CommandResult { stdout: farm_report.replace("pests", name).replace("333", "{size}") }
+    expect run_command("compile farm") == reported
+    expect run_command("compile farm -o phone") == reported
+    expect bytes_of("phone").size == size
+  })
+}
+
 test "a damaged, an older and a malformed program are each refused as that" with scenarios {
   with_tool(() => {
     write_file("copy", farm_program.replace("r0 = 3", "r0 = 8"))
@@ -145,7 +166,8 @@ const maize: [u8] = embed "../examples/maize.network"
 test "the example gives what README.md shows" with scenarios {
   with_tool(() => {
     write_file("maize", maize)
-    expect run_command("compile maize -o phone").stdout.contains("\nSize: 146 steps ")
+    expect run_command("compile maize -o phone").stdout.lines()[1]
+      == "Size: 146 steps (16 inputs, 16 constants, 38 additions, 76 multiplications), 2,665 bytes"
     write_file("copy", bytes_of("phone"))  // A thorough run damages the files that a test writes.
     expect run_command("run copy rainfall=low soil=sandy").stdout.lines() == [
       "yield=poor   66.0%  33/50",

@@ -14,10 +14,10 @@ pub fn size_warning(plan: Plan) -> Text? {
     + "so compiling may run out of memory, or make a program that's too large for a phone"
 }
 
-pub fn summary(plan: Plan, program: Program, cases: [Case]) -> Text {
+pub fn summary(plan: Plan, program: Program, byte_count: Size, cases: [Case]) -> Text {
   order = plan.order.map(factor => program.factors[factor].name)
   var text = "Order ({plan.rule.title}): {listed(order, if_empty: "nothing to eliminate")}\n"
-  text += "Size: {size(program)}\n"
+  text += "Size: {size(program)}, {byte_count.with_noun("byte", "bytes")}\n"
   for case in cases {
     seen = case.seen.map(observation => observation.text(program.factors))
     text += "\nCase {case.name}: {listed(seen, if_empty: "nothing observed")}\n"

@@ -69,7 +69,10 @@ def compile_network(factors, target, cases=()):
         print("ask", target.name, file=file)
         for seen in cases:
             print("case sample:", *words(seen), file=file)
-    return croprisk("compile", "network", "-o", "program")
+    done = croprisk("compile", "network", "-o", "program")
+    size_line = done.stdout.splitlines()[1]
+    assert size_line.endswith(f"), {os.path.getsize('program'):,} bytes"), size_line
+    return done
 
 
 def checked_lines(saved):
