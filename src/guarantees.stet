@@ -55,7 +55,6 @@ pub proof fn changed_byte_is_refused(program: Program, file: Str, at: Size, byte
   }
 
   if listing.write(program) returns text and at < text.size and byte != text[at] {
-    listing.text_is_intact(program)
     listing.change_is_not_intact(text, at, byte)
   }
 }

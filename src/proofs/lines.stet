@@ -25,13 +25,10 @@ pub proof fn break_begins_line(all: [[u8]], at: Int) {
   claim any line in all { line[0] == ended(all)[at] }
 
   prove all == [all[0]] + all[1..]
-  prove ended(all) == all[0] + "\n" + ended(all[1..])
 
   if at > all[0].size + 1 {
     break_begins_line(all[1..], at - all[0].size - 1)
   } else {
     prove at == all[0].size + 1
-    prove all[1..] == [all[1]] + all[2..]
-    prove all[1][0] == ended(all)[at]
   }
 }

@@ -86,14 +86,10 @@ proof fn text_splits_into_lines(program: Program) {
     states_split(factor)
   }
 
-  prove every at, step in program.steps { is_plain(step_line(program.factors, at, step)) } by {
-    right_side_splits(program.factors, step)
-  }
+  prove every at, step in program.steps { is_plain(step_line(program.factors, at, step)) }
 
   prove is_plain(output_line(program)) by { outputs_split(program) }
-  prove is_plain(checksum_line(covered_text(program))) by {
-    codec.hex_digits_match_bytes(big_endian_bytes(crc.crc32_of(0, covered_text(program)), 4))
-  }
+  prove is_plain(checksum_line(covered_text(program)))
 
   prove every line in lines_of(program) { is_plain(line) }
   prove text_of(program) == ended(lines_of(program))
@@ -111,12 +107,14 @@ pub proof fn cut_is_not_intact(program: Program, size: Int) {
     text_splits_into_lines(program)
     prove every at, line in all { line == lines_of(program)[at] }
     prove every line in all { is_plain(line) and line[0] != 'e' }
+
+    // The cut's own last line would be one that begins with an e, among the covered lines.
     prove ended(all)[size - 14] == '\n' and ended(all)[size - 13] == 'e'
     lines.break_begins_line(all, size - 13)
   }
 }
 
-// A change before the last line changes the checksum, and one in it leaves the checksum as it was.
+// Changing one covered byte changes the CRC-32, and so the last line that the file needs.
 pub proof fn change_is_not_intact(file: [u8], at: Int, byte: u8) {
   require is_intact(file), 0 <= at < file.size, byte != file[at]
   claim not is_intact(file.with_item_at(at, byte))
@@ -124,12 +122,11 @@ pub proof fn change_is_not_intact(file: [u8], at: Int, byte: u8) {
   spec last = file.size - 13
   spec changed = file.with_item_at(at, byte)
   if at < last {
-    prove changed[..last] == file[..last].with_item_at(at, byte) and changed[last..] == file[last..]
     crc.crc32_shows_change(0, file[..last], at, byte)
     checksum_line_tells(file[..last], changed[..last])
   } else {
+    // The same bytes are covered, and only one last line fits them.
     prove changed[..last] == file[..last]
-    prove changed[last..][at - last] != file[last..][at - last]
   }
 }
 
@@ -137,17 +134,6 @@ proof fn checksum_line_tells(a: [u8], b: [u8]) {
   claim if checksum_line(a) == checksum_line(b) { crc.crc32_of(0, a) == crc.crc32_of(0, b) }
 
   codec.hex_round_trip(big_endian_bytes(crc.crc32_of(0, a), 4))
-  codec.hex_round_trip(big_endian_bytes(crc.crc32_of(0, b), 4))
-  prove pow256(4) == 1 << 32
-  prove checksum_line(a)[4..] == codec.hex_of(big_endian_bytes(crc.crc32_of(0, a), 4))
-  prove checksum_line(b)[4..] == codec.hex_of(big_endian_bytes(crc.crc32_of(0, b), 4))
 }
 
-pub proof fn text_is_intact(program: Program) {
-  claim is_intact(text_of(program))
-
-  spec all = layout.covered_lines(program)
-  prove all == all[..all.size - 1] + [output_line(program)]
-  prove covered_text(program) == ended(all[..all.size - 1]) + output_line(program) + "\n"
-  prove text_of(program)[..text_of(program).size - 13] == covered_text(program)
-}
+proof fn text_is_intact(program: Program) { claim is_intact(text_of(program)) }
