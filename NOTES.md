@@ -1,25 +1,31 @@
 # Notes
 
 ## Open questions
-- Should a network's comment also be refused for a form feed, a vertical tab, U+0085, U+2028 or U+2029? A few editors start a line at those too, so they could hide text as a lone carriage return would. Today they're part of the comment.
+None.
 
 ## Rules that must always hold
 1. The compiled program gives exactly the chance that my tables define, whatever was observed.
 2. A factor that I didn't observe is summed over all of its states, and never assumed absent.
-3. Observations that can't happen together are reported as impossible, and no others are.
+3. Observations and forecasts that can't happen together are reported as impossible, and no others are. A forecast can't happen if it gives some chance to a state whose usual chance is 0.
 4. A table is refused if any of its rows doesn't total exactly one.
 5. The phone gets one fixed list of additions and multiplications, and needs nothing else to answer.
 6. A saved program with any one byte changed, or cut short anywhere, never gives an answer.
 7. A program just as `compile` saved it is always accepted, and still gives exactly the chances that my tables define.
 8. The number of bytes that's reported is the size of the file that's saved.
+9. Lists and forecasts give exactly the chances that README.md defines, in any order of words, from the saved program alone.
+10. A forecast that's given alone, and isn't impossible, leaves its factor with exactly the forecast's chances.
+11. Listing all of a factor's states, or forecasting its usual chances, changes no answer.
 
 ## Other rules that a user would notice
 - Any factor may be observed, even the one that's asked about. Observing one factor in two different states is impossible.
 - An observation of an unknown factor or state is refused, and isn't taken as unobserved. The phone's app has to do the same.
+- A word with a `:` after its `=` is a forecast, and any other is a list, of one state or more.
+- The first word with a mistake is the one reported, and a refusal comes before "impossible". A forecast that leaves states out names them all, whatever its total.
+- A case's heading shows its words as they were written, with one space between them.
 - To observe a factor whose name begins with `-`, put `--` before the observations. Without it, the command is refused.
 - An impossible sample case is reported, and `compile` still succeeds.
 - A name is one word, with no `:`, `=`, `,`, `#` or control character. Names are compared byte for byte, so upper and lower case differ, and a no-break space is part of a name.
-- A `#` anywhere begins a comment, even inside a word or a case's name.
+- A `#` anywhere begins a comment, even inside a word or a case's name. It runs to the LF, past any form feed or other rare separator.
 - A refused file's first mistake is reported, with its line, counted by LFs. Both kinds of file are UTF-8, and that's checked first. A network is checked next for a lone carriage return, ahead of any other mistake.
 - A percentage is rounded to a tenth, with ties going to even. Only a certainty is shown as 0.0% or 100.0%, and a near one as <0.1% or >99.9%.
 - A program is saved whole or not at all, and never over its own network. A refused network leaves the earlier program in place.
