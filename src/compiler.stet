@@ -4,7 +4,8 @@ part proofs/compiler
 
 import big { Nat }
 import ./builder { Builder }
-import ./factors { Observation }
+import ./evidence { Observation, exactly }
+import ./factors { Outcome }
 import ./meaning { World, first_world, state_count, states_of }
 import ./network { Network }
 import ./potential { Potential, combine, list_registers, lists_registers, sum_out, sums_out }

@@ -1,5 +1,5 @@
 import random
-import ./factors { parse_observation }
+import ./evidence { parse_observation }
 import ./model { Model }
 import ./network_file
 

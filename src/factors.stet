@@ -1,4 +1,4 @@
-// Factors, such as rainfall, and observations of them. Elsewhere, a factor is known by its position
+// Factors, such as rainfall, and their states. Elsewhere, a factor is known by its position
 // in the list of factors, and a state by its position in its factor's list.
 import ./lines { Mistake }
 
@@ -17,12 +17,8 @@ pub spec fn have_distinct_names(factors: [Factor]) -> Bool {
   }
 }
 
-pub data Observation { factor: Size, state: Size }
-
-// Nothing that was observed puts the factor in some other state.
-pub spec fn allows(seen: [Observation], factor: Int, state: Int) -> Bool {
-  every observation in seen { observation.factor != factor or observation.state == state }
-}
+// A factor in one of its states, as a program's input or a line of an answer names it.
+pub data Outcome { factor: Size, state: Size }
 
 // Makes the factor that follows `earlier`. Spaces separate its states.
 pub fn parse_factor(earlier: [Factor], name: Str, state_names: Str) -> Factor {
@@ -94,15 +90,15 @@ pub fn Factor.find_state(self, name: Str) -> Size {
 }
 
 // Reads a word such as rainfall=low.
-pub fn parse_observation(factors: [Factor], word: Str) -> Observation {
-  // Nothing but a factor's own name and one of its states is taken as an observation of it.
+pub fn parse_outcome(factors: [Factor], word: Str) -> Outcome {
+  // Nothing but a factor's own name and one of its states is taken as an outcome of it.
   claim if succeeds {
     factors.get(result.factor) is some(found)
       and found.states.get(result.state) is some(named)
       and word == found.name + "=" + named
   }
 
-  // Every state of every factor can be observed.
+  // Every state of every factor can be named.
   claim every factor, found in factors {
     every state, named in found.states {
       if have_distinct_names(factors) and word == found.name + "=" + named {
@@ -114,9 +110,9 @@ pub fn parse_observation(factors: [Factor], word: Str) -> Observation {
   (name, some(state)) = word.cut('=')
     else fail Mistake { message: "expected FACTOR=STATE, but found `{word}`" }
   factor = find_factor(factors, name)
-  Observation { factor, state: factors[factor].find_state(state) }
+  Outcome { factor, state: factors[factor].find_state(state) }
 }
 
-pub fn Observation.text(self, factors: [Factor]) -> Text {
+pub fn Outcome.text(self, factors: [Factor]) -> Text {
   "{factors[@factor].name}={factors[@factor].states[@state]}"
 }

@@ -7,20 +7,21 @@ fn mistake_in(parse: fn() fails Mistake) -> Text? {
   none
 }
 
-test "an observation names a factor and one of its states" {
-  observation = parse_observation(field(), "soil=sand")
-  expect observation == Observation { factor: 1, state: 2 }
-  expect observation.text(field()) == "soil=sand"
+test "an outcome names a factor and one of its states" {
+  outcome = parse_outcome(field(), "soil=sand")
+  expect outcome == Outcome { factor: 1, state: 2 }
+  expect outcome.text(field()) == "soil=sand"
 }
 
-test "a misspelled observation is refused, and isn't taken as unobserved" {
+test "a misspelled outcome is refused" {
   (word, message) = each(
     ("rian=low", "no factor called `rian` has been declared"),
     ("rain=Low", "rain has no state `Low`, only: low high"),
     ("rain=", "rain has no state ``, only: low high"),
+    ("rain=low,high", "rain has no state `low,high`, only: low high"),
     ("rain", "expected FACTOR=STATE, but found `rain`"),
   )
-  expect mistake_in(() => _ = parse_observation(field(), word)) == message
+  expect mistake_in(() => _ = parse_outcome(field(), word)) == message
 }
 
 test "a name may have any letters or signs that don't separate names" {

@@ -6,7 +6,7 @@ part proofs/guarantees
 
 import ./certainty
 import ./compiler { compile }
-import ./factors { Observation }
+import ./evidence { Observation, exactly }
 import ./listing
 import ./meaning { World, chance_of, first_world, state_count, states_of }
 import ./network { Network }
@@ -76,8 +76,8 @@ pub proof fn cut_program_is_refused(program: Program, file: Str) {
 pub proof fn unobserved_is_summed(network: Network, seen: [Observation], factor: Size) {
   require factor < network.factors.size
 
-  spec by_state = states_of(network, factor)
-    .map(state => chance_of(network, seen + [Observation { factor, state }]))
+  spec by_state =
+    states_of(network, factor).map(state => chance_of(network, seen + [exactly(factor, state)]))
   claim chance_of(network, seen).equals(Ratio.total(by_state))
 
   weights = scaling.weights_by_state(network, seen, factor)
@@ -120,7 +120,7 @@ pub proof fn impossible_when_no_world_fits(
 pub spec fn is_exact(answer: Answer, network: Network, seen: [Observation]) -> Bool {
   :chances(chances) = answer else return chance_of(network, seen).equals(Ratio.of(0))
   chances.size == state_count(network, network.target) and every state, chance in chances {
-    outcome = Observation { factor: network.target, state }
+    outcome = exactly(network.target, state)
     chance.ratio().equals(chance_of(network, seen + [outcome]).over(chance_of(network, seen)))
   }
 }
@@ -128,7 +128,7 @@ pub spec fn is_exact(answer: Answer, network: Network, seen: [Observation]) -> B
 // The world has all that was observed, and every table gives it some chance.
 pub spec fn could_happen(network: Network, seen: [Observation], world: World) -> Bool {
   world.fits(network)
-    and (every observation in seen { world.state(observation.factor) == observation.state })
+    and (every observation in seen { observation.states.has(world.state(observation.factor)) })
     and every factor, own in network.tables { has_a_chance(own, factor, world) }
 }
 

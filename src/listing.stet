@@ -3,9 +3,7 @@ part proofs/listing
 
 import codec
 import crc
-import ./factors {
-  Factor, Observation, find_factor, have_distinct_names, parse_factor, parse_observation,
-}
+import ./factors { Factor, Outcome, find_factor, have_distinct_names, parse_factor, parse_outcome }
 import ./fraction { parse_whole }
 import ./layout {
   checksum_line, covered_text, factor_line, factor_lines, is_intact, output_line, output_words,
@@ -57,7 +55,7 @@ fn step_text(factors: [Factor], step: Step) -> Text {
   claim result == right_side(factors, step)
 
   match step {
-    :input(factor, state) => "input {Observation { factor, state }.text(factors)}"
+    :input(factor, state) => "input {Outcome { factor, state }.text(factors)}"
     :constant(number) => "{number}"
     :apply(operator, a, b) => "r{a} {operator.symbol} r{b}"
   }
@@ -214,7 +212,7 @@ fn parse_step(factors: [Factor], position: Register, text: Str) -> Step {
 
   match words {
     ["input", word] => {
-      Observation { factor, state } = parse_observation(factors, word)
+      Outcome { factor, state } = parse_outcome(factors, word)
       :input(factor, state)
     }
     [digits] => :constant(parse_whole(digits) else fail not_a_step)

@@ -3,7 +3,7 @@ import cli
 import io
 import system
 import ./compiler
-import ./factors { parse_observation }
+import ./evidence { parse_observation }
 import ./lines { Refusal }
 import ./listing
 import ./network_file

@@ -177,6 +177,67 @@ test "the example gives what README.md shows" with scenarios {
   })
 }
 
+// What compile prints for one sample case, in place of the example's own.
+fn maize_case(words: Str) -> List<Text> {
+  write_file("maize", concat([maize.cut_bytes("case ").0, "case sample: {words}"]))
+  report = run_command("compile maize -o phone")
+  expect report.exit_code == 0
+  report.stdout.lines()[3..].map(line => Text(line.trim()))
+}
+
+// A sample case, and run on the saved program, both have to print these lines.
+fn expect_maize(words: Str, lines: [Text]) {
+  with_tool(() => {
+    printed = maize_case(words)
+    expect printed[0] == "Case sample: {words}" and printed[1..] == lines
+    write_file("maize", "")
+    expect run_command("run phone {words}") == CommandResult {
+      exit_code: if lines == [impossible] { 3 } else { 0 },
+      stdout: lines.join("\n") + "\n",
+    }
+  })
+}
+
+const impossible = "impossible: the tables give these observations no chance"
+
+const usual_maize: List<Text> = [
+  "yield=poor   32.1%  241/750",
+  "yield=fair   31.9%  6131/19200",
+  "yield=good   35.9%  11499/32000",
+]
+
+test "a list leaves the tables to decide among its states" with scenarios {
+  expect_maize("rainfall=normal,low", [
+    "yield=poor   34.8%  139/400",
+    "yield=fair   31.5%  121027/384000",
+    "yield=good   33.7%  129533/384000",
+  ])
+}
+
+test "listing every state changes nothing" with scenarios {
+  expect_maize("soil=clay,sandy,loam", usual_maize)
+}
+
+test "two lists leave the states that they share" with scenarios {
+  expect_maize("rainfall=low,normal rainfall=high,low soil=sandy", [
+    "yield=poor   66.0%  33/50",
+    "yield=fair   26.5%  2123/8000",
+    "yield=good    7.5%  597/8000",
+  ])
+}
+
+test "lists that share no state are impossible" with scenarios {
+  expect_maize("soil=sandy,loam soil=clay", [impossible])
+}
+
+test "the factor that's asked about may have a list" with scenarios {
+  expect_maize("yield=poor,fair", [
+    "yield=poor   50.2%  30848/61503",
+    "yield=fair   49.8%  30655/61503",
+    "yield=good    0.0%  0",
+  ])
+}
+
 test "the example's program is refused with two digits swapped" with scenarios {
   with_tool(() => {
     write_file("maize", maize)

@@ -1,6 +1,6 @@
 // What a network's tables mean, for claims to use. This is the textbook definition, which visits
 // every world, works in fractions, and knows nothing of elimination or of scales.
-import ./factors { Observation, allows }
+import ./evidence { Observation, allows }
 import ./network { Network, is_label }
 import ./ratio { Ratio }
 import ./tables { Table }

@@ -7,7 +7,7 @@ import random { Rng }
 data Shares { shares: List<i128>, total: i128, words: List<Text> }
 data Variable { state_count: Size, causes: List<Int>, rows: Map<List<Int>, Shares> }
 pub type Model { variables: List<Variable>, target: Int }
-pub data Sighting { variable: Int, state: Int }
+pub data Sighting { variable: Int, states: List<Int> }
 
 // With this many decimal places, a chance doesn't fit in a float or in 64 bits.
 const max_places = 24
@@ -91,7 +91,10 @@ fn with_point(edit rng: Rng, number: i128, places: Int) -> Text {
 pub fn Model.draw_sightings(self, edit rng: Rng) -> List<Sighting> {
   List.filled_by(rng.below(@variables.size + 2), _ => {
     variable = rng.below(@variables.size)
-    Sighting { variable, state: rng.below(@variables[variable].state_count) }
+    var states = List.filled_by(@variables[variable].state_count, state => Int(state))
+    rng.shuffle(edit states)
+    states.truncate(if rng.below(2) == 0 { 1 } else { 1 + rng.below(states.size) })
+    Sighting { variable, states }
   })
 }
 
@@ -108,7 +111,7 @@ fn combinations(counts: [Size]) -> List<List<Int>> {
   all
 }
 
-pub fn Sighting.word(self) -> Text { "v{@variable}=s{@state}" }
+pub fn Sighting.word(self) -> Text { "v{@variable}={@states.map(state => "s{state}").join(",")}" }
 
 pub fn Model.file(self) -> Text {
   var file = ""
@@ -156,7 +159,7 @@ pub fn Model.chances(self, sightings: [Sighting]) -> List<Text>? {
   var total = Integer.from_int(0)
   var weights = List.filled(@variables[@target].state_count, total)
   for world in combinations(@variables.map(variable => variable.state_count)) {
-    if sightings.all(sighting => world[sighting.variable] == sighting.state) {
+    if sightings.all(sighting => sighting.states.has(world[sighting.variable])) {
       weight = @world_weight(world)
       weights[world[@target]] = weights[world[@target]].add(weight)
       total = total.add(weight)

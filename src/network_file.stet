@@ -1,15 +1,14 @@
 // Reads the file that an agronomist writes. README.md describes it.
 part proofs/network_file
 
-import ./factors {
-  Factor, Observation, find_factor, have_distinct_names, parse_factor, parse_observation,
-}
+import ./evidence { Observation, parse_observation }
+import ./factors { Factor, find_factor, have_distinct_names, parse_factor }
 import ./fraction { Fraction }
 import ./lines { Line, Mistake, Refusal, check_line_ends, content_lines, cut_word }
 import ./network { Network, are_whole, has_every_row, is_label }
 import ./tables { Row, Table }
 
-pub data Case { name: Text, seen: List<Observation> }
+pub data Case { name: Text, words: List<Text>, seen: List<Observation> }
 pub data NetworkFile { network: Network, cases: List<Case> }
 
 // What has been read so far.
@@ -232,8 +231,9 @@ fn Draft.ask(edit self, name: Str) {
 
 fn Draft.add_case(edit self, text: Str) {
   usage = Mistake { message: "expected `case NAME: FACTOR=STATE ...`" }
-  (name, some(words)) = text.cut(':') else fail usage
+  (name, some(rest)) = text.cut(':') else fail usage
   if name.is_blank() or name.trim().chars.any(c => c.is_unsafe_to_print()) { fail usage }
-  seen = words.words().map(word => parse_observation(@factors, word))
-  @cases.push(Case { name: name.trim(), seen })
+  words = rest.words().map(word => Text(word))
+  seen = words.map(word => parse_observation(@factors, word))
+  @cases.push(Case { name: name.trim(), words, seen })
 }

@@ -26,10 +26,10 @@ test "a row is found by its label, in whatever order the causes and rows are wri
   expect network.target == 2 and network.tables[2].causes == [1, 0]
   expect network.tables[2].rows[[0, 1]].chances.map(chance => "{chance}") == ["1/5", "4/5"]
   seen: List<Observation> = [
-    Observation { factor: 0, state: 0 },
-    Observation { factor: 1, state: 1 },
+    Observation { factor: 0, states: [0] },
+    Observation { factor: 1, states: [1] },
   ]
-  expect cases == [Case { name: "dry year", seen }]
+  expect cases == [Case { name: "dry year", words: ["rain=low", "soil=clay"], seen }]
 }
 
 test "a state may be spelled like a keyword" {
@@ -80,6 +80,7 @@ test "any other mistake is refused, with its line" {
     ("dry year", "", 11, "expected `case NAME: FACTOR=STATE ...`"),
     ("dry year", "dry\u{1b}year", 11, "expected `case NAME: FACTOR=STATE ...`"),
     ("rain=low", "rain=none", 11, "rain has no state `none`, only: low high"),
+    ("rain=low", "rain=low,low", 11, "the state low of rain is named twice in one word"),
   )
   expect refusal_of(small.replace(from, to)) == Refusal { line, message }
 }

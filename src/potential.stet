@@ -4,7 +4,8 @@ part proofs/potential
 
 import big { Nat }
 import ./builder { Builder }
-import ./factors { Factor, allows }
+import ./evidence { allows }
+import ./factors { Factor }
 import ./meaning { World }
 import ./network { Network, is_label }
 import ./scaling { table_weight }

@@ -1,6 +1,7 @@
 // A compiled program, which is all that a phone needs, and the answers that it gives.
 import big { Nat }
-import ./factors { Factor, Observation }
+import ./evidence { Observation }
+import ./factors { Factor }
 import ./fraction { Fraction }
 import ./ratio
 import ./steps { Register, Step, evaluate, run_of }

@@ -1,4 +1,5 @@
-import ./factors { parse_factor, parse_observation }
+import ./evidence { parse_observation }
+import ./factors { parse_factor }
 
 // Rain is low with weight 2, high with weight 6, and never a flood.
 fn answer_for(words: Str) -> Text {
@@ -30,4 +31,14 @@ test "an observation rules out the factor's other states" {
 
 test "observations that leave no weight are impossible" {
   expect answer_for(each("rain=flood", "rain=low rain=high")) == "impossible"
+}
+
+test "a list rules out the other states, and the tables decide among the rest" {
+  expect answer_for(each("rain=high,low", "rain=flood,low,high")) == "1/4 3/4 0"
+  expect answer_for("rain=low,flood") == "1 0 0"
+}
+
+test "two lists leave the states that they share" {
+  expect answer_for("rain=low,high rain=flood,high") == "0 1 0"
+  expect answer_for("rain=low,flood rain=flood,high") == "impossible"
 }

@@ -1,6 +1,6 @@
 // Removes the steps that no output depends on. Folding constants and multiplying by zero both leave
 // such steps behind.
-import ./factors { Observation }
+import ./evidence { Observation }
 import ./program { Program }
 import ./steps { Register, Run, Step, run_of }
 

@@ -1,5 +1,5 @@
 // What the command prints for people to read.
-import ./factors { Observation }
+import ./factors { Outcome }
 import ./network_file { Case }
 import ./order { Plan }
 import ./program { Answer, Program }
@@ -19,8 +19,7 @@ pub fn summary(plan: Plan, program: Program, byte_count: Size, cases: [Case]) ->
   var text = "Order ({plan.rule.title}): {listed(order, if_empty: "nothing to eliminate")}\n"
   text += "Size: {size(program)}, {byte_count.with_noun("byte", "bytes")}\n"
   for case in cases {
-    seen = case.seen.map(observation => observation.text(program.factors))
-    text += "\nCase {case.name}: {listed(seen, if_empty: "nothing observed")}\n"
+    text += "\nCase {case.name}: {listed(case.words, if_empty: "nothing observed")}\n"
     text += answer(program, program.answer(case.seen), indent: "  ")
   }
 
@@ -49,7 +48,7 @@ pub fn answer(program: Program, found: Answer, indent: Str = "") -> Text {
     found else return "{indent}impossible: the tables give these observations no chance\n"
   labels = List.filled_by(
     chances.size,
-    state => Observation { factor: program.target, state }.text(program.factors),
+    state => Outcome { factor: program.target, state }.text(program.factors),
   )
   width = labels.map(label => label.char_count()).max() else panic("a factor has a state")
   var text = ""

@@ -1,7 +1,7 @@
 // The compiler works in whole numbers, and not in the fractions that define an answer. A *weight*
 // is a chance times the scales of the tables that it came from, and this proves that nothing is
 // lost.
-import ./factors { Observation, allows }
+import ./evidence { Observation, allows, exactly }
 import ./meaning { World, chance_of, first_world, states_of, sum_of_chances, world_chance }
 import ./network { Network }
 import ./ratio { Ratio }
@@ -47,7 +47,7 @@ pub spec fn weight(network: Network, seen: [Observation]) -> Int {
 
 // The weight of the observations together with each state of a factor, in turn.
 pub spec fn weights_by_state(network: Network, seen: [Observation], factor: Size) -> [Int] {
-  states_of(network, factor).map(state => weight(network, seen + [Observation { factor, state }]))
+  states_of(network, factor).map(state => weight(network, seen + [exactly(factor, state)]))
 }
 
 // The product of the first `count` tables' scales.

@@ -1,7 +1,8 @@
 // Straight-line arithmetic on whole numbers. Each step's result goes in a register of its own,
 // which has the step's position as its number.
 import big { Nat }
-import ./factors { Factor, Observation, allows }
+import ./evidence { Observation, allows }
+import ./factors { Factor }
 
 pub type Register = Size
 
@@ -95,6 +96,6 @@ fn input_value(seen: [Observation], factor: Size, state: Size) -> Nat {
   claim result.value() == if allows(seen, factor, state) { 1 } else { 0 }
 
   is_ruled_out =
-    seen.any(observation => observation.factor == factor and observation.state != state)
+    seen.any(observation => observation.factor == factor and not observation.states.has(state))
   Nat.from_u64(if is_ruled_out { 0 } else { 1 })
 }

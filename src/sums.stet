@@ -1,5 +1,6 @@
 // Facts about sums over worlds. The main one is that the factors can be summed in any order.
-import ./factors { Observation }
+import ./evidence { Observation, exactly }
+import ./factors { Outcome }
 import ./meaning { World, first_world, state_count, states_of }
 import ./network { Network }
 import ./scaling { sum_of_worlds, weight, weights_by_state, world_weight }
@@ -13,10 +14,10 @@ pub proof fn every_state_is_summed(network: Network, seen: [Observation], factor
   sum = PartialSum { network, seen, gone: all.filter(other => other != factor) }
   last_factor(sum, factor)
   prove every state in states_of(network, factor) {
-    weight(network, seen + [Observation { factor, state }])
+    weight(network, seen + [exactly(factor, state)])
       == sum.at(first_world(network).with_state(factor, state))
   } by {
-    last_factor_observed(sum, Observation { factor, state })
+    last_factor_observed(sum, Outcome { factor, state })
   }
 }
 
@@ -39,8 +40,8 @@ pub spec fn PartialSum.over(self, factor: Int) -> PartialSum {
   PartialSum { ..self, gone: @gone + [factor] }
 }
 
-spec fn PartialSum.seeing(self, more: Observation) -> PartialSum {
-  PartialSum { ..self, seen: @seen + [more] }
+spec fn PartialSum.seeing(self, more: Outcome) -> PartialSum {
+  PartialSum { ..self, seen: @seen + [exactly(more.factor, more.state)] }
 }
 
 pub spec fn PartialSum.lacks_only(self, factor: Int) -> Bool {
@@ -158,11 +159,12 @@ proof fn last_factor(sum: PartialSum, factor: Int) {
 }
 
 // Observing a factor's state is the same as fixing it and summing over all the other factors.
-pub proof fn last_factor_observed(sum: PartialSum, more: Observation) {
+pub proof fn last_factor_observed(sum: PartialSum, more: Outcome) {
   require sum.lacks_only(more.factor), more.state < state_count(sum.network, more.factor)
 
   spec start = first_world(sum.network)
-  claim weight(sum.network, sum.seen + [more]) == sum.at(start.with_state(more.factor, more.state))
+  claim weight(sum.network, sum.seen + [exactly(more.factor, more.state)])
+    == sum.at(start.with_state(more.factor, more.state))
 
   last_factor(sum.seeing(more), more.factor)
   states = states_of(sum.network, more.factor)
@@ -181,7 +183,7 @@ pub proof fn last_factor_observed(sum: PartialSum, more: Observation) {
   )
 }
 
-proof fn keeps_one_state(sum: PartialSum, more: Observation, count: Int, world: World) {
+proof fn keeps_one_state(sum: PartialSum, more: Outcome, count: Int, world: World) {
   require more.factor < sum.network.factors.size, not sum.gone.has(more.factor)
 
   spec is_kept = world.state(more.factor) == more.state
@@ -202,8 +204,8 @@ proof fn keeps_one_state(sum: PartialSum, more: Observation, count: Int, world: 
   }
 }
 
-proof fn keeps_one_world(sum: PartialSum, more: Observation, count: Int, world: World) {
+proof fn keeps_one_world(sum: PartialSum, more: Outcome, count: Int, world: World) {
   spec is_kept = count <= more.factor or world.state(more.factor) == more.state
-  claim world_weight(sum.network, sum.seen + [more], world, count)
+  claim world_weight(sum.network, sum.seen + [exactly(more.factor, more.state)], world, count)
     == if is_kept { world_weight(sum.network, sum.seen, world, count) } else { 0 }
 }

@@ -242,11 +242,10 @@ proof fn outputs_are_weights(
   run = run_of(whole.steps, seen)
   sum = PartialSum { network, seen, gone: order }
   prove every state, output in whole.outputs {
-    run.value(output)
-      == scaling.weight(network, seen + [Observation { factor: network.target, state }])
+    run.value(output) == scaling.weight(network, seen + [exactly(network.target, state)])
   } by {
     world = first_world(network).with_state(network.target, state)
     prove world.fits(network)
-    sums.last_factor_observed(sum, Observation { factor: network.target, state })
+    sums.last_factor_observed(sum, Outcome { factor: network.target, state })
   }
 }

@@ -10,10 +10,10 @@ proof fn shares_are_exact(answer: Answer, network: Network, seen: [Observation])
   scaling.weight_is_scaled_chance(network, seen)
   if answer is :chances(chances) {
     prove every state, chance in chances {
-      outcome = Observation { factor: network.target, state }
+      outcome = exactly(network.target, state)
       chance.ratio().equals(chance_of(network, seen + [outcome]).over(chance_of(network, seen)))
     } by {
-      both = seen + [Observation { factor: network.target, state }]
+      both = seen + [exactly(network.target, state)]
       share = Ratio { part: weight(network, both), whole: weight(network, seen) }
       (above, below) = (chance_of(network, both), chance_of(network, seen))
       scaling.weight_is_scaled_chance(network, both)
@@ -58,7 +58,7 @@ proof fn weight_is_zero_only_then(network: Network, seen: [Observation]) {
 proof fn no_term_is_zero(network: Network, seen: [Observation], world: World, count: Int) {
   require count <= network.tables.size
   claim (world_weight(network, seen, world, count) > 0) == every factor in 0..count {
-    factors.allows(seen, factor, world.state(factor))
+    evidence.allows(seen, factor, world.state(factor))
       and has_a_chance(network.tables[factor], factor, world)
   }
 
