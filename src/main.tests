@@ -177,6 +177,14 @@ test "the example gives what README.md shows" with scenarios {
   })
 }
 
+test "the example's program is the very one that phones already have" with scenarios {
+  with_tool(() => {
+    write_file("maize", maize)
+    expect run_command("compile maize -o phone").exit_code == 0
+    expect bytes_of("phone").ends_with("\nend ce18e0f6\n")
+  })
+}
+
 // What compile prints for one sample case, in place of the example's own.
 fn maize_case(words: Str) -> List<Text> {
   write_file("maize", concat([maize.cut_bytes("case ").0, "case sample: {words}"]))

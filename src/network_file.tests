@@ -104,6 +104,11 @@ test "the first lone carriage return is reported ahead of any other mistake" {
   expect refusal_of("query yield\r\n\n# one\r two\n\r") == lone_return_on(3)
 }
 
+test "a form feed or another rare separator is part of a comment" {
+  separator = each("\u{c}", "\u{b}", "\u{85}", "\u{2028}", "\u{2029}")
+  expect parse("{small} # from the visit{separator}yield=poor") == parse(small)
+}
+
 test "a drawn network reads the same with CR LF" (seed: u64) {
   var rng = random.new(seed)
   file = Model.draw(edit rng).file() + "\n"
