@@ -1,5 +1,6 @@
 // Why the chances of all the worlds total one. No table depends on the last factor but its own, so
 // summing that factor leaves a whole row, which totals one. The one before it goes next, and so on.
+import ./inputs { Inputs }
 import ./meaning { World, first_world, states_of }
 import ./network { Network }
 import ./ratio { Ratio }
@@ -8,7 +9,7 @@ import ./sums { PartialSum }
 import ./tables { school_sum }
 
 pub proof fn nothing_observed_is_certain(network: Network) {
-  claim weight(network, []) == scale_of(network, network.factors.size)
+  claim weight(network, Inputs.of([])) == scale_of(network, network.factors.size)
 
   sum = summed_from(network, 0)
   later_factors_cancel(network, 0, first_world(network))
@@ -18,10 +19,13 @@ pub proof fn nothing_observed_is_certain(network: Network) {
 // The sum over the factors from `first` on, with nothing observed.
 spec fn summed_from(network: Network, first: Int) -> PartialSum {
   decreases network.factors.size - first
-  claim identical(result.network, network) and result.seen.size == 0
+  claim identical(result.network, network) and identical(result.inputs, Inputs.of([]))
   claim every factor in 0..network.factors.size { result.gone.has(factor) == (factor >= first) }
 
-  if first >= network.factors.size { return PartialSum { network, seen: [], gone: [] } }
+  if first >= network.factors.size {
+    return PartialSum { network, inputs: Inputs.of([]), gone: [] }
+  }
+
   summed_from(network, first + 1).over(first)
 }
 
@@ -39,14 +43,14 @@ proof fn later_factors_cancel(network: Network, first: Int, world: World) {
   require 0 <= first <= network.factors.size, world.fits(network)
   decreases network.factors.size - first
   claim summed_from(network, first).at(world)
-    == world_weight(network, [], world, first) * scale_from(network, first)
+    == world_weight(network, Inputs.of([]), world, first) * scale_from(network, first)
 
   if first == network.factors.size {
     prove summed_from(network, first).gone.size == 0
     sums.none_gone(summed_from(network, first), first, world)
   } else {
     (own, later) = (network.tables[first], summed_from(network, first + 1))
-    others = world_weight(network, [], world, first) * scale_from(network, first + 1)
+    others = world_weight(network, Inputs.of([]), world, first) * scale_from(network, first + 1)
     sums.one_more_gone(later, first, world)
     prove every state in states_of(network, first) {
       next = world.with_state(first, state)
@@ -74,8 +78,8 @@ proof fn ignores_later_factor(
   state: Size,
 ) {
   require count <= factor < network.factors.size
-  claim world_weight(network, [], world.with_state(factor, state), count)
-    == world_weight(network, [], world, count)
+  claim world_weight(network, Inputs.of([]), world.with_state(factor, state), count)
+    == world_weight(network, Inputs.of([]), world, count)
 
   if count > 0 {
     own = network.tables[count - 1]

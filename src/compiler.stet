@@ -4,8 +4,8 @@ part proofs/compiler
 
 import big { Nat }
 import ./builder { Builder }
-import ./evidence { Observation, exactly }
 import ./factors { Outcome }
+import ./inputs { Inputs }
 import ./meaning { World, first_world, state_count, states_of }
 import ./network { Network }
 import ./potential { Potential, combine, list_registers, lists_registers, sum_out, sums_out }
@@ -22,9 +22,9 @@ pub fn compile(network: Network, order: [Size]) -> Program {
   claim terminates
   claim result.factors == network.factors and result.target == network.target
 
-  // Whatever is observed, each output is exactly the weight that the tables define.
-  claim every seen: List<Observation> {
-    result.weights(seen) == weights_by_state(network, seen, network.target)
+  // Whatever the inputs are, each output is exactly the weight that the tables define.
+  claim every inputs: Inputs {
+    result.weights(inputs) == weights_by_state(network, inputs, network.target)
   }
 
   var builder = Builder(network.factors)
@@ -61,10 +61,10 @@ pub fn compile(network: Network, order: [Size]) -> Program {
     outputs,
   }
 
-  prove every seen: List<Observation> {
-    whole.weights(seen) == weights_by_state(network, seen, network.target)
+  prove every inputs: Inputs {
+    whole.weights(inputs) == weights_by_state(network, inputs, network.target)
   } by {
-    outputs_are_weights(network, order, remaining, finished, last, whole, seen)
+    outputs_are_weights(network, order, remaining, finished, last, whole, inputs)
   }
 
   prune(whole)
@@ -78,7 +78,7 @@ fn first_potentials(edit builder: Builder, network: Network) -> List<Potential> 
 
   var potentials = List<Potential>()
   for factor in 0..network.factors.size {
-    // Their product is a world's weight in the tables so far, or 0 if it has been ruled out.
+    // Their product is a world's weight in the tables and the inputs so far.
     invariant every world: World { weigh_factors(potentials, builder, network, world, factor) }
 
     weights = potential.of_table(edit builder, network, factor)

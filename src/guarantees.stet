@@ -7,6 +7,7 @@ part proofs/guarantees
 import ./certainty
 import ./compiler { compile }
 import ./evidence { Observation, exactly }
+import ./inputs { Inputs }
 import ./listing
 import ./meaning { World, chance_of, first_world, state_count, states_of }
 import ./network { Network }
@@ -80,8 +81,8 @@ pub proof fn unobserved_is_summed(network: Network, seen: [Observation], factor:
     states_of(network, factor).map(state => chance_of(network, seen + [exactly(factor, state)]))
   claim chance_of(network, seen).equals(Ratio.total(by_state))
 
-  weights = scaling.weights_by_state(network, seen, factor)
-  sums.every_state_is_summed(network, seen, factor)
+  weights = scaling.weights_by_state(network, Inputs.of(seen), factor)
+  sums.every_state_is_summed(network, Inputs.of(seen), factor)
   scaling.weight_is_scaled_chance(network, seen)
   prove every at, term in by_state { term.equals(scaling.unscaled(network, weights[at])) }
 
@@ -98,7 +99,7 @@ pub proof fn nothing_observed_is_possible(network: Network, order: [Size]) {
 
   certainty.nothing_observed_is_certain(network)
   scaling.weight_is_scaled_chance(network, [])
-  sums.every_state_is_summed(network, [], network.target)
+  sums.every_state_is_summed(network, Inputs.of([]), network.target)
 }
 
 // Nobody is told that a field which could exist is impossible, or given chances for one that can't.
@@ -113,7 +114,7 @@ pub proof fn impossible_when_no_world_fits(
     (answer is :impossible) == not any world: World { could_happen(network, seen, world) }
   }
 
-  sums.every_state_is_summed(network, seen, network.target)
+  sums.every_state_is_summed(network, Inputs.of(seen), network.target)
   weight_is_zero_only_then(network, seen)
 }
 

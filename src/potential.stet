@@ -4,7 +4,6 @@ part proofs/potential
 
 import big { Nat }
 import ./builder { Builder }
-import ./evidence { allows }
 import ./factors { Factor }
 import ./meaning { World }
 import ./network { Network, is_label }
@@ -245,7 +244,7 @@ pub spec fn sums_out(
   }
 }
 
-// The inputs that say which of a factor's `count` states are still possible.
+// The inputs that say how much each of a factor's `count` states counts.
 pub fn of_inputs(edit builder: Builder, factor: Size, count: Size) -> Potential {
   proved require builder.has_states(factor, count)
   claim builder.extends(old builder) and result.belongs_to(builder)
@@ -266,7 +265,7 @@ pub fn of_inputs(edit builder: Builder, factor: Size, count: Size) -> Potential 
 pub spec fn Potential.is_input(self, builder: Builder, world: World, factor: Int) -> Bool {
   @covers(world) and every run: Run {
     if run.follows(builder.steps) {
-      @value(run, world) == if allows(run.seen, factor, world.state(factor)) { 1 } else { 0 }
+      @value(run, world) == run.inputs.value(factor, world.state(factor))
     }
   }
 }

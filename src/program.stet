@@ -3,6 +3,7 @@ import big { Nat }
 import ./evidence { Observation }
 import ./factors { Factor }
 import ./fraction { Fraction }
+import ./inputs { Inputs }
 import ./ratio
 import ./steps { Register, Step, evaluate, run_of }
 import ./tables { totals_one }
@@ -27,20 +28,20 @@ pub spec fn Answer.shares_out(self, weights: [Int]) -> Bool {
   }
 }
 
-pub spec fn Program.weights(self, seen: [Observation]) -> [Int] {
-  @outputs.map(output => run_of(@steps, seen).value(output))
+pub spec fn Program.weights(self, inputs: Inputs) -> [Int] {
+  @outputs.map(output => run_of(@steps, inputs).value(output))
 }
 
 pub fn Program.answer(self, seen: [Observation]) -> Answer {
   claim never panics except ["deep recursion", fraction.exact_quotient]
   claim terminates
-  claim result.shares_out(@weights(seen))
+  claim result.shares_out(@weights(Inputs.of(seen)))
   claim if result is :chances(chances) { totals_one(chances) }
 
-  registers = evaluate(@steps, seen)
+  registers = evaluate(@steps, seen, Map())
   weights = @outputs.map(output => registers[output])
   answer = share_out(weights)
-  proof shares_total_one(answer, @weights(seen))
+  proof shares_total_one(answer, @weights(Inputs.of(seen)))
   answer
 }
 

@@ -1,13 +1,13 @@
 // Removes the steps that no output depends on. Folding constants and multiplying by zero both leave
 // such steps behind.
-import ./evidence { Observation }
+import ./inputs { Inputs }
 import ./program { Program }
 import ./steps { Register, Run, Step, run_of }
 
 pub fn prune(program: Program) -> Program {
   claim never panics
   claim result.factors == program.factors and result.target == program.target
-  claim every seen: List<Observation> { result.weights(seen) == program.weights(seen) }
+  claim every inputs: Inputs { result.weights(inputs) == program.weights(inputs) }
 
   is_needed = find_needed(program)
   var kept = List<Step>(), moved = List<Register?>()
@@ -18,7 +18,7 @@ pub fn prune(program: Program) -> Program {
     }
 
     invariant every run: Run {
-      if run.follows(kept) { agrees(run, run_of(program.steps, run.seen), moved) }
+      if run.follows(kept) { agrees(run, run_of(program.steps, run.inputs), moved) }
     }
 
     if is_needed[at] {

@@ -1,13 +1,14 @@
 // Straight-line arithmetic on whole numbers. Each step's result goes in a register of its own,
 // which has the step's position as its number.
 import big { Nat }
-import ./evidence { Observation, allows }
+import ./evidence { Observation }
 import ./factors { Factor }
+import ./inputs { Inputs, Weighting, input_value }
 
 pub type Register = Size
 
 pub type Step =
-  | input(factor: Size, state: Size)  // 0 if an observation rules the state out, and otherwise 1
+  | input(factor: Size, state: Size)  // how much the state counts, which is usually 1
   | constant(Nat)
   | apply(Operator, Register, Register)
 
@@ -47,14 +48,14 @@ pub spec fn is_straight_line(steps: [Step]) -> Bool {
   every at, step in steps { step.earliest_position() <= at }
 }
 
-// Some observations, and a value for each register.
-pub spec data Run { seen: List<Observation>, values: List<Int> }
+// The inputs, and a value for each register.
+pub spec data Run { inputs: Inputs, values: List<Int> }
 
 pub spec fn Run.value(self, register: Int) -> Int { @values.get(register) else 0 }
 
 pub spec fn Run.result_of(self, step: Step) -> Int {
   match step {
-    :input(factor, state) => if allows(@seen, factor, state) { 1 } else { 0 }
+    :input(factor, state) => @inputs.value(factor, state)
     :constant(number) => number.value()
     :apply(operator, a, b) => operator.exact(@value(a), @value(b))
   }
@@ -66,36 +67,29 @@ pub spec fn Run.follows(self, steps: [Step]) -> Bool {
 }
 
 // What it means to do the steps in order.
-pub spec fn run_of(steps: [Step], seen: [Observation]) -> Run {
-  claim result.seen == seen and result.values.size == steps.size
+pub spec fn run_of(steps: [Step], inputs: Inputs) -> Run {
+  claim identical(result.inputs, inputs) and result.values.size == steps.size
   claim if is_straight_line(steps) { result.follows(steps) }
 
-  last = steps.last() else return Run { seen, values: [] }
-  earlier = run_of(steps[..steps.size - 1], seen)
-  Run { seen, values: earlier.values + [earlier.result_of(last)] }
+  last = steps.last() else return Run { inputs, values: [] }
+  earlier = run_of(steps[..steps.size - 1], inputs)
+  Run { inputs, values: earlier.values + [earlier.result_of(last)] }
 }
 
-pub fn evaluate(steps: [Step], seen: [Observation]) -> List<Nat> {
-  claim result.map(number => number.value()) == run_of(steps, seen).values
+pub fn evaluate(steps: [Step], seen: [Observation], weightings: Map<Int, Weighting>) -> List<Nat> {
+  spec inputs = Inputs { seen, weightings }
+  claim result.map(number => number.value()) == run_of(steps, inputs).values
 
   var registers = List<Nat>()
   for at, step in steps {
-    invariant registers.map(number => number.value()) == run_of(steps[..at], seen).values
+    invariant registers.map(number => number.value()) == run_of(steps[..at], inputs).values
 
     registers.push(match step {
-      :input(factor, state) => input_value(seen, factor, state)
+      :input(factor, state) => input_value(seen, weightings, factor, state)
       :constant(number) => number
       :apply(operator, a, b) => operator.apply(registers[a], registers[b])
     })
   }
 
   registers
-}
-
-fn input_value(seen: [Observation], factor: Size, state: Size) -> Nat {
-  claim result.value() == if allows(seen, factor, state) { 1 } else { 0 }
-
-  is_ruled_out =
-    seen.any(observation => observation.factor == factor and not observation.states.has(state))
-  Nat.from_u64(if is_ruled_out { 0 } else { 1 })
 }

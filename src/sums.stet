@@ -1,20 +1,20 @@
 // Facts about sums over worlds. The main one is that the factors can be summed in any order.
-import ./evidence { Observation, exactly }
 import ./factors { Outcome }
+import ./inputs { Inputs }
 import ./meaning { World, first_world, state_count, states_of }
 import ./network { Network }
 import ./scaling { sum_of_worlds, weight, weights_by_state, world_weight }
 
 // Leaving a factor unobserved is the same as adding up what each of its states would give.
-pub proof fn every_state_is_summed(network: Network, seen: [Observation], factor: Size) {
+pub proof fn every_state_is_summed(network: Network, inputs: Inputs, factor: Size) {
   require factor < network.factors.size
-  claim weight(network, seen) == weights_by_state(network, seen, factor).sum()
+  claim weight(network, inputs) == weights_by_state(network, inputs, factor).sum()
 
   all = range_list(0, network.factors.size)
-  sum = PartialSum { network, seen, gone: all.filter(other => other != factor) }
+  sum = PartialSum { network, inputs, gone: all.filter(other => other != factor) }
   last_factor(sum, factor)
   prove every state in states_of(network, factor) {
-    weight(network, seen + [exactly(factor, state)])
+    weight(network, inputs.seeing(factor, state))
       == sum.at(first_world(network).with_state(factor, state))
   } by {
     last_factor_observed(sum, Outcome { factor, state })
@@ -22,13 +22,13 @@ pub proof fn every_state_is_summed(network: Network, seen: [Observation], factor
 }
 
 // A world's weight, summed over the states of just the factors that are `gone`.
-pub spec data PartialSum { network: Network, seen: List<Observation>, gone: List<Int> }
+pub spec data PartialSum { network: Network, inputs: Inputs, gone: List<Int> }
 
 pub spec fn PartialSum.at(self, world: World) -> Int { @below(@network.factors.size, world) }
 
 pub spec fn PartialSum.below(self, count: Int, world: World) -> Int {
   if count <= 0 {
-    return world_weight(@network, @seen, world, @network.factors.size)
+    return world_weight(@network, @inputs, world, @network.factors.size)
   }
 
   factor = count - 1
@@ -41,7 +41,7 @@ pub spec fn PartialSum.over(self, factor: Int) -> PartialSum {
 }
 
 spec fn PartialSum.seeing(self, more: Outcome) -> PartialSum {
-  PartialSum { ..self, seen: @seen + [exactly(more.factor, more.state)] }
+  PartialSum { ..self, inputs: @inputs.seeing(more.factor, more.state) }
 }
 
 pub spec fn PartialSum.lacks_only(self, factor: Int) -> Bool {
@@ -130,17 +130,17 @@ proof fn not_reached(sum: PartialSum, factor: Int, count: Int, world: World) {
 pub proof fn none_gone(sum: PartialSum, count: Int, world: World) {
   require sum.gone.size == 0
   claim sum.below(count, world)
-    == world_weight(sum.network, sum.seen, world, sum.network.factors.size)
+    == world_weight(sum.network, sum.inputs, world, sum.network.factors.size)
 }
 
 pub proof fn all_gone(sum: PartialSum, count: Int, world: World) {
   require every factor in 0..count { sum.gone.has(factor) }
-  claim sum.below(count, world) == sum_of_worlds(sum.network, sum.seen, world, count)
+  claim sum.below(count, world) == sum_of_worlds(sum.network, sum.inputs, world, count)
 
   if count > 0 {
     prove every state in states_of(sum.network, count - 1) {
       next = world.with_state(count - 1, state)
-      sum.below(count - 1, next) == sum_of_worlds(sum.network, sum.seen, next, count - 1)
+      sum.below(count - 1, next) == sum_of_worlds(sum.network, sum.inputs, next, count - 1)
     } by {
       all_gone(sum, count - 1, world.with_state(count - 1, state))
     }
@@ -151,7 +151,7 @@ proof fn last_factor(sum: PartialSum, factor: Int) {
   require sum.lacks_only(factor)
 
   spec start = first_world(sum.network)
-  claim weight(sum.network, sum.seen)
+  claim weight(sum.network, sum.inputs)
     == states_of(sum.network, factor).sum(state => sum.at(start.with_state(factor, state)))
 
   one_more_gone(sum, factor, start)
@@ -163,7 +163,7 @@ pub proof fn last_factor_observed(sum: PartialSum, more: Outcome) {
   require sum.lacks_only(more.factor), more.state < state_count(sum.network, more.factor)
 
   spec start = first_world(sum.network)
-  claim weight(sum.network, sum.seen + [exactly(more.factor, more.state)])
+  claim weight(sum.network, sum.inputs.seeing(more.factor, more.state))
     == sum.at(start.with_state(more.factor, more.state))
 
   last_factor(sum.seeing(more), more.factor)
@@ -206,6 +206,6 @@ proof fn keeps_one_state(sum: PartialSum, more: Outcome, count: Int, world: Worl
 
 proof fn keeps_one_world(sum: PartialSum, more: Outcome, count: Int, world: World) {
   spec is_kept = count <= more.factor or world.state(more.factor) == more.state
-  claim world_weight(sum.network, sum.seen + [exactly(more.factor, more.state)], world, count)
-    == if is_kept { world_weight(sum.network, sum.seen, world, count) } else { 0 }
+  claim world_weight(sum.network, sum.inputs.seeing(more.factor, more.state), world, count)
+    == if is_kept { world_weight(sum.network, sum.inputs, world, count) } else { 0 }
 }

@@ -35,7 +35,8 @@ spec fn stand_for(
     if world.fits(network) {
       cover(potentials, world) and every run: Run {
         if run.follows(builder.steps) {
-          product(potentials, run, world) == PartialSum { network, seen: run.seen, gone }.at(world)
+          product(potentials, run, world)
+            == PartialSum { network, inputs: run.inputs, gone }.at(world)
         }
       }
     }
@@ -53,7 +54,7 @@ spec fn weigh_factors(
   if world.fits(network) {
     cover(potentials, world) and every run: Run {
       if run.follows(builder.steps) {
-        product(potentials, run, world) == world_weight(network, run.seen, world, count)
+        product(potentials, run, world) == world_weight(network, run.inputs, world, count)
       }
     }
   }
@@ -201,7 +202,7 @@ proof fn elimination_is_sound(
       cover(after, world) and every run: Run {
         if run.follows(builder.steps) {
           product(after, run, world)
-            == PartialSum { network, seen: run.seen, gone }.over(factor).at(world)
+            == PartialSum { network, inputs: run.inputs, gone }.over(factor).at(world)
         }
       }
     }
@@ -211,10 +212,10 @@ proof fn elimination_is_sound(
     prove every run: Run {
       if run.follows(builder.steps) {
         product(after, run, world)
-          == PartialSum { network, seen: run.seen, gone }.over(factor).at(world)
+          == PartialSum { network, inputs: run.inputs, gone }.over(factor).at(world)
       }
     } by {
-      sum = PartialSum { network, seen: run.seen, gone }
+      sum = PartialSum { network, inputs: run.inputs, gone }
       sums.one_more_gone(sum, factor, world)
       prove every state in states_of(network, factor) {
         product(before, run, world.with_state(factor, state))
@@ -231,18 +232,18 @@ proof fn outputs_are_weights(
   builder: Builder,
   last: Potential,
   whole: Program,
-  seen: [Observation],
+  inputs: Inputs,
 ) {
   require network.is_elimination_order(order), stand_for(remaining, builder, network, order)
   require multiplies(builder, remaining, last, []),
     lists_registers(whole.outputs, last, network.target)
   require whole.steps == builder.steps, whole.outputs.size == state_count(network, network.target)
-  claim whole.weights(seen) == weights_by_state(network, seen, network.target)
+  claim whole.weights(inputs) == weights_by_state(network, inputs, network.target)
 
-  run = run_of(whole.steps, seen)
-  sum = PartialSum { network, seen, gone: order }
+  run = run_of(whole.steps, inputs)
+  sum = PartialSum { network, inputs, gone: order }
   prove every state, output in whole.outputs {
-    run.value(output) == scaling.weight(network, seen + [exactly(network.target, state)])
+    run.value(output) == scaling.weight(network, inputs.seeing(network.target, state))
   } by {
     world = first_world(network).with_state(network.target, state)
     prove world.fits(network)
