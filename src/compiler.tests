@@ -1,5 +1,5 @@
 import random
-import ./evidence { parse_observation }
+import ./evidence { parse_evidence }
 import ./model { Model }
 import ./network_file
 
@@ -15,8 +15,8 @@ fn compile_file(file: Str) -> Program {
 }
 
 fn chances(program: Program, words: Str) -> List<Text>? {
-  seen = words.words().map(word => parse_observation(program.factors, word))
-  :chances(fractions) = program.answer(seen) else return none
+  evidence = parse_evidence(program.factors, words.words().map(word => Text(word)))
+  :chances(fractions) = program.answer(evidence) else return none
   fractions.map(fraction => "{fraction}")
 }
 

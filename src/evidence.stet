@@ -1,6 +1,8 @@
 // What an officer knows about a field, and the words that say it.
 import ./factors { Factor, find_factor }
+import ./fraction { Fraction }
 import ./lines { Mistake }
+import ./tables { Row, parse_chance }
 
 // The factor is in one of these states.
 pub data Observation { factor: Size, states: List<Size> }
@@ -16,12 +18,53 @@ pub spec fn allows(seen: [Observation], factor: Int, state: Int) -> Bool {
   }
 }
 
-// Reads a word such as rainfall=low or rainfall=low,normal.
-pub fn parse_observation(factors: [Factor], word: Str) -> Observation {
-  (name, some(entries)) = word.cut('=')
-    else fail Mistake { message: "expected FACTOR=STATE, but found `{word}`" }
-  factor = find_factor(factors, name)
-  Observation { factor, states: find_states(factors[factor], entries.split(',').list()) }
+// All of it holds at once. A forecast gives its factor new chances, one for each state.
+pub data Evidence { seen: List<Observation> = [], forecasts: Map<Size, Row> = Map() }
+
+// Reads words such as soil=sandy, soil=loam,clay and pests=few:20%,many:80%.
+pub fn parse_evidence(factors: [Factor], words: [Text]) -> Evidence {
+  var evidence = Evidence {}
+  for word in words {
+    (name, some(rest)) = word.cut('=')
+      else fail Mistake { message: "expected FACTOR=STATE, but found `{word}`" }
+    factor = find_factor(factors, name)
+    entries = rest.split(',').list()
+    if not rest.has(':') {
+      evidence.seen.push(Observation { factor, states: find_states(factors[factor], entries) })
+    } else if evidence.forecasts.has(factor) {
+      fail Mistake { message: "{name} already has a forecast" }
+    } else {
+      evidence.forecasts[factor] = parse_forecast(factors[factor], entries)
+    }
+  }
+
+  evidence
+}
+
+// Reads entries such as many:80% and few:20%, and puts their chances in the order of the states.
+fn parse_forecast(factor: Factor, entries: [Str]) -> Row {
+  states = find_states(factor, entries.map(entry => entry.cut(':').0))
+  var written = List<Fraction?>.filled(factor.states.size, none)
+  for at, entry in entries {
+    (_, some(chance)) = entry.cut(':') else fail Mistake {
+      message: "`{entry}` needs a chance, as other states in its word have one",
+    }
+
+    written[states[at]] = parse_chance(chance)
+  }
+
+  var chances = List<Fraction>(), missing = List<Str>()
+  for state, name in factor.states {
+    if written[state] is some(chance) { chances.push(chance) } else { missing.push(name) }
+  }
+
+  if not missing.is_empty() {
+    fail Mistake { message: "the forecast of {factor.name} leaves out: {missing.join(" ")}" }
+  }
+
+  Row.of(chances) catch wrong {
+    fail Mistake { message: "the forecast of {factor.name} totals {wrong.total}, and not 1" }
+  }
 }
 
 fn find_states(factor: Factor, names: [Str]) -> List<Size> {

@@ -4,14 +4,18 @@ fn field() -> List<Factor> {
   [parse_factor([], "rain", "low normal high"), parse_factor([], "soil", "clay sand")]
 }
 
-fn mistake_in(word: Str) -> Text? {
-  _ = parse_observation(field(), word) catch mistake { return mistake.message }
+fn read(words: Str) -> Evidence {
+  parse_evidence(field(), words.words().map(word => Text(word)))
+}
+
+fn mistake_in(words: Str) -> Text? {
+  _ = read(words) catch mistake { return mistake.message }
   none
 }
 
 test "an observation names a factor and one or more of its states, in any order" {
-  expect parse_observation(field(), "soil=sand") == Observation { factor: 1, states: [1] }
-  expect parse_observation(field(), "rain=high,low") == Observation { factor: 0, states: [2, 0] }
+  expect read("soil=sand") == Evidence { seen: [Observation { factor: 1, states: [1] }] }
+  expect read("rain=high,low") == Evidence { seen: [Observation { factor: 0, states: [2, 0] }] }
 }
 
 test "a misspelled observation is refused, and isn't taken as unobserved" {
@@ -33,4 +37,37 @@ test "a list is refused if a state is unknown, empty or named twice" {
     ("rain=low,high,low", "the state low of rain is named twice in one word"),
   )
   expect mistake_in(word) == message
+}
+
+test "a forecast's chances are written as in a table, with its states in any order" {
+  evidence = read("soil=clay:0,sand:1 rain=high:1/10,low:60%,normal:.30")
+  expect evidence.seen.is_empty()
+  expect evidence.forecasts[0].chances.map(chance => "{chance}") == ["3/5", "3/10", "1/10"]
+  expect evidence.forecasts[1].chances.map(chance => "{chance}") == ["0", "1"]
+}
+
+test "a forecast needs each state once, with a chance, and has to total one" {
+  (word, message) = each(
+    ("soil=clay:1,loam:0", "soil has no state `loam`, only: clay sand"),
+    ("soil=clay:1,:0", "soil has no state ``, only: clay sand"),
+    ("soil=clay:1,sand:0,", "soil has no state ``, only: clay sand"),
+    ("soil=clay:1,sand:0,clay:1", "the state clay of soil is named twice in one word"),
+    ("soil=clay:1,sand", "`sand` needs a chance, as other states in its word have one"),
+    ("soil=clay,sand:1", "`clay` needs a chance, as other states in its word have one"),
+    ("soil=clay:1,sand:", "`` isn't a chance, such as 0.25, 25% or 1/4"),
+    ("soil=clay:1,sand:0:0", "`0:0` isn't a chance, such as 0.25, 25% or 1/4"),
+    ("soil=clay:1,sand:0/0", "`0/0` isn't a chance, such as 0.25, 25% or 1/4"),
+    ("soil=clay:1.5,sand:-0.5", "`-0.5` isn't a chance, such as 0.25, 25% or 1/4"),
+    ("rain=low:60%,normal:40%", "the forecast of rain leaves out: high"),
+    ("rain=normal:1/2", "the forecast of rain leaves out: low high"),
+    ("soil=clay:66.6%,sand:33.3%", "the forecast of soil totals 999/1000, and not 1"),
+    ("soil=clay:60,sand:40", "the forecast of soil totals 100, and not 1"),
+    ("soil=clay:0,sand:0", "the forecast of soil totals 0, and not 1"),
+  )
+  expect mistake_in(word) == message
+}
+
+test "a factor can't have a second forecast, even the same one" {
+  second = each("soil=clay:1/2,sand:1/2", "soil=sand:1,clay:0")
+  expect mistake_in("soil=clay:1/2,sand:1/2 rain=low {second}") == "soil already has a forecast"
 }

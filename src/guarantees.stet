@@ -6,7 +6,7 @@ part proofs/guarantees
 
 import ./certainty
 import ./compiler { compile }
-import ./evidence { Observation, exactly }
+import ./evidence { Evidence, Observation, exactly }
 import ./inputs { Inputs }
 import ./listing
 import ./meaning { World, chance_of, first_world, state_count, states_of }
@@ -20,11 +20,12 @@ import ./tables { Table }
 // Each chance is exactly P(state and observations) / P(observations), in any elimination order.
 pub proof fn answers_are_exact(network: Network, order: [Size], seen: List<Observation>) {
   require network.is_elimination_order(order)
-  claim if compile(network, order) returns program and program.answer(seen) returns answer {
+  claim if compile(network, order) returns program
+      and program.answer(Evidence { seen }) returns answer {
     is_exact(answer, network, seen)
   }
 
-  if compile(network, order) returns program and program.answer(seen) returns answer {
+  if compile(network, order) returns program and program.answer(Evidence { seen }) returns answer {
     shares_are_exact(answer, network, seen)
   }
 }
@@ -39,7 +40,7 @@ pub proof fn saved_answers_are_exact(network: Network, order: [Size], seen: List
   claim if compile(network, order) returns program
       and listing.write(program) returns text
       and listing.parse(text) returns saved
-      and saved.answer(seen) returns answer {
+      and saved.answer(Evidence { seen }) returns answer {
     is_exact(answer, network, seen)
   }
 
@@ -93,7 +94,7 @@ pub proof fn unobserved_is_summed(network: Network, seen: [Observation], factor:
 pub proof fn nothing_observed_is_possible(network: Network, order: [Size]) {
   require network.is_elimination_order(order)
   claim chance_of(network, []).equals(Ratio.of(1))
-  claim if compile(network, order) returns program and program.answer([]) returns answer {
+  claim if compile(network, order) returns program and program.answer(Evidence {}) returns answer {
     answer is not :impossible
   }
 
@@ -110,7 +111,8 @@ pub proof fn impossible_when_no_world_fits(
 ) {
   require network.is_elimination_order(order)
   require every observation in seen { observation.factor < network.factors.size }
-  claim if compile(network, order) returns program and program.answer(seen) returns answer {
+  claim if compile(network, order) returns program
+      and program.answer(Evidence { seen }) returns answer {
     (answer is :impossible) == not any world: World { could_happen(network, seen, world) }
   }
 

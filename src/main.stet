@@ -3,7 +3,7 @@ import cli
 import io
 import system
 import ./compiler
-import ./evidence { parse_observation }
+import ./evidence { parse_evidence }
 import ./lines { Refusal }
 import ./listing
 import ./network_file
@@ -15,7 +15,8 @@ import ./report
 type Command =
   // compile a network, report its size and answer its sample cases
   | compile(network: cli.File, CompileOptions)
-  // answer from a compiled program, given observations such as rainfall=low
+  // answer from a compiled program, given words such as soil=sandy, soil=loam,clay or
+  // pests=few:20%,many:80%
   | run(program: cli.File, observations: List<Text>)
 
 data CompileOptions {
@@ -70,11 +71,11 @@ fn save_and_measure(program: Program, out: cli.File?) -> Size {
 
 fn run(source: cli.File, words: [Text]) -> u8 {
   program = read_with(source, listing.parse)
-  seen = words.map(word => parse_observation(program.factors, word)) catch mistake {
+  evidence = parse_evidence(program.factors, words) catch mistake {
     fail Failure { exit_code: exit_trouble, message: mistake.message }
   }
 
-  answer = program.answer(seen)
+  answer = program.answer(evidence)
   print(report.answer(program, answer))
   if answer is :impossible { exit_impossible } else { 0 }
 }

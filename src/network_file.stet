@@ -1,14 +1,13 @@
 // Reads the file that an agronomist writes. README.md describes it.
 part proofs/network_file
 
-import ./evidence { Observation, parse_observation }
+import ./evidence { Evidence, parse_evidence }
 import ./factors { Factor, find_factor, have_distinct_names, parse_factor }
-import ./fraction { Fraction }
 import ./lines { Line, Mistake, Refusal, check_line_ends, content_lines, cut_word }
 import ./network { Network, are_whole, has_every_row, is_label }
-import ./tables { Row, Table }
+import ./tables { Row, Table, parse_chance }
 
-pub data Case { name: Text, words: List<Text>, seen: List<Observation> }
+pub data Case { name: Text, words: List<Text>, evidence: Evidence }
 pub data NetworkFile { network: Network, cases: List<Case> }
 
 // What has been read so far.
@@ -138,11 +137,7 @@ fn parse_chances(numbers: Str, factor: Factor) -> Row {
       and every at, chance in result.chances { chance.is_written_as(numbers.word_list()[at]) }
   }
 
-  chances = numbers.words().map(word => {
-    Fraction.parse(word)
-      else fail Mistake { message: "`{word}` isn't a chance, such as 0.25, 25% or 1/4" }
-  })
-
+  chances = numbers.words().map(word => parse_chance(word))
   if chances.size != factor.states.size {
     expected = factor.states.size.with_noun("chance", "chances")
     fail Mistake { message: "expected {expected}, one for each state of {factor.name}" }
@@ -234,6 +229,6 @@ fn Draft.add_case(edit self, text: Str) {
   (name, some(rest)) = text.cut(':') else fail usage
   if name.is_blank() or name.trim().chars.any(c => c.is_unsafe_to_print()) { fail usage }
   words = rest.words().map(word => Text(word))
-  seen = words.map(word => parse_observation(@factors, word))
-  @cases.push(Case { name: name.trim(), words, seen })
+  evidence = parse_evidence(@factors, words)
+  @cases.push(Case { name: name.trim(), words, evidence })
 }

@@ -1,4 +1,5 @@
 import random
+import ./evidence { Observation }
 import ./model { Model }
 
 const small = """
@@ -29,7 +30,8 @@ test "a row is found by its label, in whatever order the causes and rows are wri
     Observation { factor: 0, states: [0] },
     Observation { factor: 1, states: [1] },
   ]
-  expect cases == [Case { name: "dry year", words: ["rain=low", "soil=clay"], seen }]
+  expect cases
+    == [Case { name: "dry year", words: ["rain=low", "soil=clay"], evidence: Evidence { seen } }]
 }
 
 test "a state may be spelled like a keyword" {
@@ -81,6 +83,8 @@ test "any other mistake is refused, with its line" {
     ("dry year", "dry\u{1b}year", 11, "expected `case NAME: FACTOR=STATE ...`"),
     ("rain=low", "rain=none", 11, "rain has no state `none`, only: low high"),
     ("rain=low", "rain=low,low", 11, "the state low of rain is named twice in one word"),
+    ("rain=low", "rain=low:1", 11, "the forecast of rain leaves out: high"),
+    ("rain=low", "rain=low:1,high:0 rain=low:1,high:0", 11, "rain already has a forecast"),
   )
   expect refusal_of(small.replace(from, to)) == Refusal { line, message }
 }

@@ -1,4 +1,4 @@
-import ./evidence { parse_observation }
+import ./evidence { parse_evidence }
 import ./factors { parse_factor }
 
 // Rain is low with weight 2, high with weight 6, and never a flood.
@@ -17,7 +17,7 @@ fn answer_for(words: Str) -> Text {
     outputs: [4, 5, 0],
   }
 
-  match program.answer(words.words().map(word => parse_observation(program.factors, word))) {
+  match program.answer(parse_evidence(program.factors, words.words().map(word => Text(word)))) {
     :impossible => "impossible"
     :chances(chances) => chances.map(chance => "{chance}").join(" ")
   }
@@ -41,4 +41,15 @@ test "a list rules out the other states, and the tables decide among the rest" {
 test "two lists leave the states that they share" {
   expect answer_for("rain=low,high rain=flood,high") == "0 1 0"
   expect answer_for("rain=low,flood rain=flood,high") == "impossible"
+}
+
+test "a forecast replaces the usual chances, and may be narrowed" {
+  expect answer_for("rain=high:1/3,flood:0,low:2/3") == "2/3 1/3 0"
+  expect answer_for("rain=low:2/3,high:1/3,flood:0 rain=high,flood") == "0 1 0"
+  expect answer_for("rain=low:1,high:0,flood:0 rain=high") == "impossible"
+}
+
+test "a forecast of a state that usually has no chance is impossible, whatever else is given" {
+  expect answer_for("rain=low:50%,high:49%,flood:1% {each("", "rain=low,high", "rain=low")}")
+    == "impossible"
 }

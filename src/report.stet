@@ -20,7 +20,7 @@ pub fn summary(plan: Plan, program: Program, byte_count: Size, cases: [Case]) ->
   text += "Size: {size(program)}, {byte_count.with_noun("byte", "bytes")}\n"
   for case in cases {
     text += "\nCase {case.name}: {listed(case.words, if_empty: "nothing observed")}\n"
-    text += answer(program, program.answer(case.seen), indent: "  ")
+    text += answer(program, program.answer(case.evidence), indent: "  ")
   }
 
   text

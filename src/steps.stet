@@ -76,7 +76,7 @@ pub spec fn run_of(steps: [Step], inputs: Inputs) -> Run {
   Run { inputs, values: earlier.values + [earlier.result_of(last)] }
 }
 
-pub fn evaluate(steps: [Step], seen: [Observation], weightings: Map<Int, Weighting>) -> List<Nat> {
+pub fn evaluate(steps: [Step], seen: [Observation], weightings: Map<Size, Weighting>) -> List<Nat> {
   spec inputs = Inputs { seen, weightings }
   claim result.map(number => number.value()) == run_of(steps, inputs).values
 

@@ -2,6 +2,7 @@
 // chance for each state of the table's own factor.
 import big { Nat }
 import ./fraction { Fraction }
+import ./lines { Mistake }
 import ./ratio { Ratio }
 
 pub spec fn school_sum(chances: [Fraction]) -> Ratio {
@@ -16,6 +17,11 @@ pub spec fn totals_one(chances: [Fraction]) -> Bool { school_sum(chances).equals
 pub type Row { pub readonly chances: List<Fraction> }
   // Every row of every table totals exactly one.
   claim totals_one(@chances)
+
+pub fn parse_chance(word: Str) -> Fraction {
+  Fraction.parse(word)
+    else fail Mistake { message: "`{word}` isn't a chance, such as 0.25, 25% or 1/4" }
+}
 
 pub data WrongTotal { total: Fraction }
 
@@ -46,7 +52,7 @@ pub type Table {
   claim @scale.value() > 0
   claim every _, row in @rows { makes_whole(@scale.value(), row.chances) }
 
-spec fn makes_whole(scale: Int, chances: [Fraction]) -> Bool {
+pub spec fn makes_whole(scale: Int, chances: [Fraction]) -> Bool {
   every chance in chances { scale % chance.denominator.value() == 0 }
 }
 
@@ -57,7 +63,7 @@ pub fn Table.of(take causes: List<Size>, take rows: Map<List<Size>, Row>) -> Tab
   Table { causes, rows, scale }
 }
 
-fn common_denominator(chances: [Fraction]) -> Nat {
+pub fn common_denominator(chances: [Fraction]) -> Nat {
   claim result.value() > 0 and makes_whole(result.value(), chances)
 
   var scale = Nat.from_u64(1)
