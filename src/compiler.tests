@@ -29,8 +29,14 @@ test "in any order, the answers are those found by visiting every world" (seed: 
   program = compile(network, order)
   for _ in 0..8 {
     sightings = model.draw_sightings(edit rng)
-    words = sightings.map(sighting => sighting.word()).join(" ")
-    expect chances(program, words) == model.chances(sightings)
+    words = sightings.map(sighting => sighting.word())
+    expect chances(program, words.join(" ")) == model.chances(sightings, [])
+
+    forecasts = model.draw_forecasts(edit rng)
+    some_sightings = sightings.first_items(rng.below(3))
+    var mixed = forecasts.map(forecast => forecast.word()) + words[..some_sightings.size]
+    rng.shuffle(edit mixed)
+    expect chances(program, mixed.join(" ")) == model.chances(some_sightings, forecasts)
   }
 }
 

@@ -8,6 +8,7 @@ data Shares { shares: List<i128>, total: i128, words: List<Text> }
 data Variable { state_count: Size, causes: List<Int>, rows: Map<List<Int>, Shares> }
 pub type Model { variables: List<Variable>, target: Int }
 pub data Sighting { variable: Int, states: List<Int> }
+pub type Forecast { variable: Int, row: Shares, order: List<Int> }
 
 // With this many decimal places, a chance doesn't fit in a float or in 64 bits.
 const max_places = 24
@@ -91,11 +92,25 @@ fn with_point(edit rng: Rng, number: i128, places: Int) -> Text {
 pub fn Model.draw_sightings(self, edit rng: Rng) -> List<Sighting> {
   List.filled_by(rng.below(@variables.size + 2), _ => {
     variable = rng.below(@variables.size)
-    var states = List.filled_by(@variables[variable].state_count, state => Int(state))
-    rng.shuffle(edit states)
+    var states = shuffled(edit rng, @variables[variable].state_count)
     states.truncate(if rng.below(2) == 0 { 1 } else { 1 + rng.below(states.size) })
     Sighting { variable, states }
   })
+}
+
+// Up to three variables get a forecast, and the target may be one of them.
+pub fn Model.draw_forecasts(self, edit rng: Rng) -> List<Forecast> {
+  variables = shuffled(edit rng, @variables.size)
+  variables.first_items(rng.below(4)).map(variable => {
+    count = @variables[variable].state_count
+    Forecast { variable, row: draw_row(edit rng, count), order: shuffled(edit rng, count) }
+  })
+}
+
+fn shuffled(edit rng: Rng, count: Size) -> List<Int> {
+  var numbers = List.filled_by(count, number => Int(number))
+  rng.shuffle(edit numbers)
+  numbers
 }
 
 fn combinations(counts: [Size]) -> List<List<Int>> {
@@ -112,6 +127,10 @@ fn combinations(counts: [Size]) -> List<List<Int>> {
 }
 
 pub fn Sighting.word(self) -> Text { "v{@variable}={@states.map(state => "s{state}").join(",")}" }
+
+pub fn Forecast.word(self) -> Text {
+  "v{@variable}={@order.map(state => "s{state}:{@row.words[state]}").join(",")}"
+}
 
 pub fn Model.file(self) -> Text {
   var file = ""
@@ -154,13 +173,41 @@ fn Model.world_weight(self, world: [Int]) -> Integer {
   weight
 }
 
-// The chance of each of the target's states, or none if the sightings are impossible.
-pub fn Model.chances(self, sightings: [Sighting]) -> List<Text>? {
+fn Model.worlds(self) -> List<List<Int>> {
+  combinations(@variables.map(variable => variable.state_count))
+}
+
+// Each state's forecast chance over its usual chance, times a number that's the same for them all.
+// It's none if a state that's forecast usually has no chance.
+fn Model.multipliers(self, forecast: Forecast) -> List<Integer>? {
+  var usual = List.filled(forecast.order.size, Integer.from_int(0))
+  for world in @worlds() {
+    state = world[forecast.variable]
+    usual[state] = usual[state].add(@world_weight(world))
+  }
+
+  var multipliers = forecast.row.shares.map(share => Integer.from_i128(share))
+  for state, divisor in usual {
+    if forecast.row.shares[state] == 0 { continue }
+    if divisor.is_zero() { return none }
+    for other in 0..usual.size {
+      if other != state { multipliers[other] = multipliers[other].mul(divisor) }
+    }
+  }
+
+  multipliers
+}
+
+// The chance of each of the target's states, or none if what's given is impossible.
+pub fn Model.chances(self, sightings: [Sighting], forecasts: [Forecast]) -> List<Text>? {
+  var multipliers = Map<Int, List<Integer>>()
+  for forecast in forecasts { multipliers[forecast.variable] = try @multipliers(forecast) }
   var total = Integer.from_int(0)
   var weights = List.filled(@variables[@target].state_count, total)
-  for world in combinations(@variables.map(variable => variable.state_count)) {
+  for world in @worlds() {
     if sightings.all(sighting => sighting.states.has(world[sighting.variable])) {
-      weight = @world_weight(world)
+      var weight = @world_weight(world)
+      for variable, by_state in multipliers { weight = weight.mul(by_state[world[variable]]) }
       weights[world[@target]] = weights[world[@target]].add(weight)
       total = total.add(weight)
     }
