@@ -18,6 +18,35 @@ file alone:
 The exit code is 1 if a network or a program is refused, 2 for a wrong command line or a file that
 can't be read or saved, and 3 if `run` is given impossible observations.
 
+## Saying what's known
+
+`run` and a network's sample cases take three kinds of word, for any factor, even the one that's
+asked about:
+
+| Word | Meaning |
+|-|-|
+| `rainfall=low` | The factor is in this state. |
+| `rainfall=low,normal` | A **list.** It's in one of these states, and the tables decide among them. |
+| `rainfall=low:60%,normal:0.3,high:1/10` | A **forecast.** The factor has these new chances. |
+
+A word names its states in any order, and none of them twice. A forecast names every state, even
+those that it gives 0. Its chances are written as in a table, and have to total exactly one. A factor
+can have only one forecast.
+
+A state's *usual chance* is its chance with nothing observed. A forecast multiplies the chance of each
+combination of states by the forecast chance of that factor's state, divided by its usual chance. For
+a factor with no causes, that's like rewriting its row. A state that's forecast at 0 is ruled out. If
+a forecast gives some chance to a state whose usual chance is 0, the answer is "impossible", whatever
+else is given.
+
+All the words hold at once, in any order. Two lists for one factor leave the states that they share,
+and a list or a single state may narrow a forecast.
+
+**Two forecasts for related factors affect each other, so neither need come out as given.** Each is
+divided by its own usual chances, with no regard to the other words. For maize, dry years bring
+pests, so `rainfall=low:60%,normal:30%,high:10% pests=few:20%,many:80%` leaves low rain with 71.4%,
+and many pests with 84.6%. Observations shift a forecast's chances too.
+
 ## Writing a network
 
     # A comment.
@@ -37,7 +66,7 @@ can't be read or saved, and 3 if `run` is given impossible observations.
 - Its table has an indented row for each combination of its causes' states, in any order. A row has
   a chance for each state, and has to total exactly one, so write a third as `1/3` and not `0.333`.
 - `ask` names the one factor whose chances are wanted.
-- `case` names a sample, and lists what was observed. Every factor that it leaves out is summed over.
+- `case` names a sample, and has the words for what's known. Every factor that it leaves out is summed over.
 - A line ends with LF or CR LF. Any other carriage return is refused, even in a comment, since an
   editor may show what follows it as a line of its own.
 
@@ -49,7 +78,7 @@ Then come the steps, which are done once each, in order, and the outputs:
 | Line | Meaning |
 |-|-|
 | `r0 = 3` | A whole number. |
-| `r1 = input pests=absent` | 0 if pests were observed in another state, and otherwise 1. So **every input of an unobserved factor is 1.** |
+| `r1 = input pests=absent` | 0 if a word for pests, a single state or a list, leaves this state out. Otherwise 1, unless pests have a forecast (see below). So **every input of a factor that no word names is 1.** |
 | `r2 = r0 * r1`, `r3 = r1 + r2` | The product or the sum of two earlier steps. |
 | `output yield: r2 r3` | A weight for each state of the factor that was asked about. |
 | `end 13f726a8` | The last line, with the checksum of every byte before it. |
@@ -70,7 +99,24 @@ catches accidents and not forgery, since anyone who edits a program can work out
 It catches any one changed byte, and misses about one in four billion copies with wider damage.
 
 **Refuse an observation whose factor or state isn't listed,** byte for byte. The inputs would take a
-misspelled factor as unobserved, and a misspelled state as impossible.
+misspelled factor as unobserved, and a misspelled state as impossible. Also refuse a word that names
+a state twice or gives only some of its states a chance, a chance that a table wouldn't accept, a
+forecast that leaves a state out or doesn't total exactly one, and a second forecast for a factor.
+
+**A forecast** needs no new program, only other inputs for its factor. For each forecast by itself:
+
+1. Take each state whose forecast chance `n/d` isn't 0. Do the steps with just that state observed,
+   and **no other word,** and call the total of the output's weights `u`. That's the state's usual
+   chance, times a number that's the same for every state.
+2. If any such `u` is 0, the answer is "impossible", whatever else is given.
+3. Let `m` be a common multiple of those states' `d * u`, such as the least one, or their product.
+4. The input of each of those states is the whole number `n * m / (d * u)`. That of a state that's
+   forecast at 0 is 0.
+
+Then do the steps once more for the answer, with every forecast's inputs, and still with 0 for any
+state that a single state or a list leaves out. If a factor's two states have a `u` of 30 and 10, and
+the forecast is 1/2 for each, then `m` is 60, and the inputs are 1 and 3. Tell your app's users that
+forecasts for related factors affect each other, so neither need come out as given.
 
 A state's chance is its weight divided by the total of the weights. If that total is 0, the
 observations are impossible. Use integers of any size, such as `BigInteger` or `BigInt`, since the

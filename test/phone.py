@@ -28,7 +28,7 @@ NAMES = "end factor given ask case input output r0 + * 0 1/2 5% <300mm -5°C mb�
 Factor = namedtuple("Factor", "name states causes rows")
 
 
-class UnknownObservation(Exception):
+class RefusedWord(Exception):
     pass
 
 
@@ -85,28 +85,77 @@ def checked_lines(saved):
     return covered.decode("utf-8").split("\n")[1:-1]
 
 
-def phone_answer(seen):
-    """Takes (factor, state) pairs. Returns each state's chance, or None if they're impossible."""
-    with open("program", "rb") as file:
-        *body, output = checked_lines(file.read())
-    declarations = itertools.takewhile(lambda line: line.startswith("factor "), body)
-    factors = dict(line[len("factor ") :].split(": ") for line in declarations)
-    for factor, state in seen:
-        if factor not in factors or state not in factors[factor].split(" "):
-            raise UnknownObservation(f"the program has no {factor}={state}")
+def read_chance(text):
+    """Reads a fraction, a percentage or a decimal, as a table would."""
+    if not re.fullmatch(r"[0-9]+/0*[1-9][0-9]*|([0-9]+\.?[0-9]*|\.[0-9]+)%?", text):
+        raise RefusedWord(f"{text} isn't a chance")
+    return Fraction(text[:-1]) / 100 if text.endswith("%") else Fraction(text)
+
+
+def read_words(factors, seen):
+    """Returns a (factor, states) pair for each list, and each forecast's chances by its factor."""
+    lists, forecasts = [], {}
+    for factor, text in seen:
+        entries = [entry.partition(":") for entry in text.split(",")]
+        states = {state for state, _, _ in entries}
+        if len(states) < len(entries) or not states <= set(factors.get(factor, [])):
+            raise RefusedWord(f"{factor}={text} has a state that's unknown or named twice")
+        if ":" not in text:
+            lists.append((factor, states))
+            continue
+        if factor in forecasts:
+            raise RefusedWord(f"{factor} already has a forecast")
+        forecasts[factor] = {state: read_chance(chance) for state, _, chance in entries}
+        if states != set(factors[factor]) or sum(forecasts[factor].values()) != 1:
+            raise RefusedWord(f"{factor}={text} leaves a state out, or doesn't total one")
+    return lists, forecasts
+
+
+def run_steps(steps, output, lists, forecast_inputs):
+    """Returns the output's weights."""
     registers = {}
-    for line in body[len(factors) :]:
+    for line in steps:
         name, step = line.split(" = ")
         assert name == f"r{len(registers)}", line
         if step.startswith("input "):
             factor, state = step[len("input ") :].split("=")
-            registers[name] = int(all(found == state for which, found in seen if which == factor))
+            allowed = all(state in states for which, states in lists if which == factor)
+            registers[name] = forecast_inputs.get((factor, state), 1) if allowed else 0
         elif re.fullmatch("[0-9]+", step):
             registers[name] = int(step)
         else:
             a, symbol, b = step.split(" ")
             registers[name] = {"+": sum, "*": math.prod}[symbol]([registers[a], registers[b]])
-    weights = [registers[name] for name in output.split(": ")[1].split(" ")]
+    return [registers[name] for name in output.split(": ")[1].split(" ")]
+
+
+def phone_answer(seen):
+    """Takes a pair for each word, such as ("soil", "loam,clay") or ("pests", "few:0.2,many:0.8").
+
+    Returns each state's chance, or None if what's given is impossible.
+    """
+    with open("program", "rb") as file:
+        *body, output = checked_lines(file.read())
+    declarations = itertools.takewhile(lambda line: line.startswith("factor "), body)
+    headings = (line[len("factor ") :].split(": ") for line in declarations)
+    factors = {factor: states.split(" ") for factor, states in headings}
+    steps = body[len(factors) :]
+    lists, forecasts = read_words(factors, seen)
+    forecast_inputs = {}
+    for factor, chances in forecasts.items():
+        divisors = {
+            state: chance.denominator * sum(run_steps(steps, output, [(factor, {state})], {}))
+            for state, chance in chances.items()
+            if chance > 0
+        }
+        if 0 in divisors.values():
+            return None
+        common = math.lcm(*divisors.values())
+        for state, chance in chances.items():
+            forecast_inputs[factor, state] = (
+                chance.numerator * common // divisors[state] if chance > 0 else 0
+            )
+    weights = run_steps(steps, output, lists, forecast_inputs)
     return [Fraction(weight, sum(weights)) for weight in weights] if any(weights) else None
 
 
@@ -137,10 +186,10 @@ def check_answer(target, seen, chances):
 
 def check_refused(seen):
     """Neither the phone nor the run command may answer."""
-    croprisk("run", "program", "--", *words(seen), exit_code=2)
+    assert croprisk("run", "program", "--", *words(seen), exit_code=2).stdout == "", seen
     try:
         chances = phone_answer(seen)
-    except UnknownObservation:
+    except RefusedWord:
         return
     raise AssertionError(f"the phone answered {chances} for {seen}")
 
@@ -157,15 +206,35 @@ def check_copy_refused(copy):
     raise AssertionError(f"the phone answered {chances} from {copy}")
 
 
-def visit_every_world(factors, target, seen):
-    totals = dict.fromkeys(target.states, 0)
+def every_world(factors):
+    """Yields each combination of states, with its chance."""
     for states in itertools.product(*(factor.states for factor in factors)):
         world = {factor.name: state for factor, state in zip(factors, states)}
-        if all(world[name] == state for name, state in seen):
-            totals[world[target.name]] += math.prod(
-                own.rows[tuple(world[cause] for cause in own.causes)][own.states.index(state)]
-                for own, state in zip(factors, states)
-            )
+        yield world, math.prod(
+            own.rows[tuple(world[cause] for cause in own.causes)][own.states.index(state)]
+            for own, state in zip(factors, states)
+        )
+
+
+def visit_every_world(factors, target, seen):
+    worlds = list(every_world(factors))
+    multipliers = []
+    for name, text in seen:
+        by_state = {}
+        for state, _, written in (entry.partition(":") for entry in text.split(",")):
+            if not written:
+                by_state[state] = 1
+            elif forecast := Fraction(written.replace("%", "e-2")):
+                usual = sum(chance for world, chance in worlds if world[name] == state)
+                if usual == 0:
+                    return None
+                by_state[state] = forecast / usual
+        multipliers.append((name, by_state))
+    totals = dict.fromkeys(target.states, 0)
+    for world, chance in worlds:
+        totals[world[target.name]] += chance * math.prod(
+            by_state.get(world[name], 0) for name, by_state in multipliers
+        )
     total = sum(totals.values())
     return [part / total for part in totals.values()] if total else None
 
@@ -193,6 +262,24 @@ def draw_seen(factors):
     """May name the target, or name one factor twice."""
     observed = random.choices(factors, k=random.randint(1, len(factors)))
     return [(factor.name, random.choice(factor.states)) for factor in observed]
+
+
+def as_list(factor, count):
+    return factor.name, ",".join(random.sample(factor.states, count))
+
+
+def as_forecast(factor, chances):
+    entries = [f"{state}:{spell(chance)}" for state, chance in zip(factor.states, chances)]
+    return factor.name, ",".join(random.sample(entries, len(entries)))
+
+
+def draw_unsure(factors):
+    """Draws lists and forecasts, in any order. A factor may have both."""
+    listed = random.choices(factors, k=random.randint(0, 2))
+    forecast = random.sample(factors, random.randint(1, min(3, len(factors))))
+    seen = [as_list(factor, random.randint(1, len(factor.states))) for factor in listed]
+    seen += [as_forecast(factor, draw_row(len(factor.states))) for factor in forecast]
+    return random.sample(seen, len(seen))
 
 
 def draw_unknown(factors):
@@ -237,6 +324,53 @@ def test_drawn_networks_match_every_world():
     assert len(met) == 3 and min(met.values()) >= 30, met
 
 
+def test_drawn_lists_and_forecasts_match_every_world():
+    met = Counter()
+    for _ in range(80):
+        factors = draw_network()
+        target = random.choice(factors)
+        cases = [draw_unsure(factors) for _ in range(4)]
+        reports = compile_network(factors, target, cases).stdout.split("\n\n")[1:]
+        assert len(reports) == len(cases), reports
+        for seen, report in zip(cases, reports):
+            chances = visit_every_world(factors, target, seen)
+            check_answer(target, seen, chances)
+            heading, *lines = report.splitlines()
+            assert heading == " ".join(["Case sample:", *words(seen)]), heading
+            check_printed(lines, target, chances)
+            if chances is None:
+                met["impossible"] += 1
+            elif sum(chance > 0 for chance in chances) > 1:
+                met["several forecasts"] += sum(":" in text for _, text in seen) > 1
+                met["list"] += any("," in text and ":" not in text for _, text in seen)
+    assert len(met) == 3 and min(met.values()) >= 20, met
+
+
+def test_forecast_alone_comes_out_and_no_news_changes_nothing():
+    for _ in range(40):
+        factors = draw_network()
+        target, other = random.choices(factors, k=2)
+        compile_network(factors, target)
+        usual = visit_every_world(factors, target, [])
+        chances = draw_row(len(target.states))
+        possible = all(before > 0 or after == 0 for before, after in zip(usual, chances))
+        check_answer(target, [as_forecast(target, chances)], chances if possible else None)
+        seen = [word for word in draw_unsure(factors) if word[0] != other.name or ":" not in word[1]]
+        all_states = as_list(other, len(other.states))
+        as_usual = as_forecast(other, visit_every_world(factors, other, []))
+        check_answer(target, [all_states, *seen, as_usual], phone_answer(seen))
+
+
+def test_malformed_list_or_forecast_is_refused():
+    factors = yes_or_no_network([[], [0]])
+    compile_network(factors, factors[1])
+    for text in ["no,maybe", "no,", "no,no", "no:1", "no:1,yes", "no:1,yes:0,no:0", "no:.6,yes:.5"]:
+        check_refused([("f0", text)])
+    for zero in ["", ".", "%", "-0", "+0", "0/0", "0/1%", "0e0", "0_0", " 0", "0:0", "٠"]:
+        check_refused([("f0", f"no:1,yes:{zero}")])
+    check_refused([("f0", "no:1,yes:0")] * 2)
+
+
 def test_small_grid_matches_every_world():
     factors = yes_or_no_network(grid(3))
     compile_network(factors, factors[-1])
@@ -273,6 +407,7 @@ def test_long_chain_stays_exact():
     for factor in factors[1:]:
         yes = yes * factor.rows[("yes",)][1] + (1 - yes) * factor.rows[("no",)][1]
     check_answer(factors[-1], [("f0", "yes")], [1 - yes, yes])
+    check_answer(factors[-1], [("f2999", "no:1/3,yes:2/3")], [Fraction(1, 3), Fraction(2, 3)])
     assert warning == "", warning
 
 
@@ -328,6 +463,9 @@ def test_any_shape_with_a_small_program_compiles_in_time():
 
 
 test_drawn_networks_match_every_world()
+test_drawn_lists_and_forecasts_match_every_world()
+test_forecast_alone_comes_out_and_no_news_changes_nothing()
+test_malformed_list_or_forecast_is_refused()
 test_small_grid_matches_every_world()
 test_misspelled_observation_is_refused()
 test_damaged_copy_is_refused()
