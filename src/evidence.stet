@@ -21,10 +21,21 @@ pub spec fn allows(seen: [Observation], factor: Int, state: Int) -> Bool {
 // All of it holds at once. A forecast gives its factor new chances, one for each state.
 pub data Evidence { seen: List<Observation> = [], forecasts: Map<Size, Row> = Map() }
 
+// Each forecast is for one of these factors, and has a chance for each of its states.
+pub spec fn Evidence.is_about(self, factors: [Factor]) -> Bool {
+  every factor, forecast in @forecasts {
+    factor < factors.size and forecast.chances.size == factors[factor].states.size
+  }
+}
+
 // Reads words such as soil=sandy, soil=loam,clay and pests=few:20%,many:80%.
 pub fn parse_evidence(factors: [Factor], words: [Text]) -> Evidence {
+  claim if succeeds { result.is_about(factors) }
+
   var evidence = Evidence {}
   for word in words {
+    invariant evidence.is_about(factors)
+
     (name, some(rest)) = word.cut('=')
       else fail Mistake { message: "expected FACTOR=STATE, but found `{word}`" }
     factor = find_factor(factors, name)
@@ -43,6 +54,8 @@ pub fn parse_evidence(factors: [Factor], words: [Text]) -> Evidence {
 
 // Reads entries such as many:80% and few:20%, and puts their chances in the order of the states.
 fn parse_forecast(factor: Factor, entries: [Str]) -> Row {
+  claim if succeeds { result.chances.size == factor.states.size }
+
   states = find_states(factor, entries.map(entry => entry.cut(':').0))
   var written = List<Fraction?>.filled(factor.states.size, none)
   for at, entry in entries {
@@ -68,8 +81,20 @@ fn parse_forecast(factor: Factor, entries: [Str]) -> Row {
 }
 
 fn find_states(factor: Factor, names: [Str]) -> List<Size> {
+  claim if succeeds {
+    result.size == names.size and every at, state in result {
+      state < factor.states.size
+        and factor.states[state] == names[at]
+        and not result[..at].has(state)
+    }
+  }
+
   var states = Set<Size>()
-  for name in names {
+  for at, name in names {
+    invariant states.size == at and every place, state in states.keys() {
+      state < factor.states.size and factor.states[state] == names[place]
+    }
+
     if not states.add(factor.find_state(name)) {
       fail Mistake { message: "the state {name} of {factor.name} is named twice in one word" }
     }

@@ -2,7 +2,9 @@
 // weight of every world in which the factor has that state.
 import big { Nat }
 import ./evidence { Observation, allows, exactly }
+import ./factors { Factor }
 import ./fraction { Fraction }
+import ./ratio { Ratio }
 import ./tables { Row, common_denominator }
 
 // A number for each of a factor's states, which stands for that number divided by `scale`. As with
@@ -10,12 +12,38 @@ import ./tables { Row, common_denominator }
 pub type Weighting { pub readonly weights: List<Nat>, pub readonly scale: Nat }
   claim @scale.value() > 0
 
-// Divides each chance of a forecast by the state's usual chance, which is its share of `usual`.
+// The forecast gives some chance to a state that has no share of the usual weights.
+pub spec fn defies(forecast: Row, usual: [Int]) -> Bool {
+  any state, chance in forecast.chances { chance.numerator.value() > 0 and usual.get(state) == 0 }
+}
+
+// Each weight stands for its state's forecast chance, divided by its share of the usual weights.
+pub spec fn Weighting.follows(self, forecast: Row, usual: [Int]) -> Bool {
+  @weights.size == usual.size
+    and forecast.chances.size == usual.size
+    and every state, own in @weights {
+      Ratio { part: own.value(), whole: @scale.value() }.equals(
+        forecast.chances[state].ratio().shift_from(Ratio { part: usual[state], whole: usual.sum() })
+      )
+    }
+}
+
 // Returns none if the forecast gives some chance to a state that usually has none.
 pub fn Weighting.of(forecast: Row, usual: [Nat]) -> Weighting? {
+  proved require forecast.chances.size == usual.size
+  spec values = usual.map(weight => weight.value())
+  claim (result is none) == defies(forecast, values)
+  claim if result is some(weighting) { weighting.follows(forecast, values) }
+
   whole = total(usual)
   var shifts = List<Fraction>()
   for state, chance in forecast.chances {
+    invariant shifts.size == state
+    invariant every at, shift in shifts {
+      shift.ratio().equals(forecast.chances[at].ratio()
+        .shift_from(Ratio { part: values[at], whole: values.sum() }))
+    }
+
     shifts.push(
       if chance.numerator.is_zero() {
         Fraction.zero()
@@ -42,6 +70,12 @@ pub fn total(weights: [Nat]) -> Nat {
   sum
 }
 
+pub spec fn weigh_every_state(weightings: Map<Size, Weighting>, factors: [Factor]) -> Bool {
+  every factor, own in weightings {
+    factor < factors.size and own.weights.size == factors[factor].states.size
+  }
+}
+
 pub spec data Inputs { seen: List<Observation>, weightings: Map<Size, Weighting> }
 
 pub spec fn Inputs.of(seen: [Observation]) -> Inputs { Inputs { seen, weightings: Map() } }
@@ -63,12 +97,19 @@ pub spec fn state_weight(weightings: Map<Size, Weighting>, factor: Size, state: 
   own.weights.get(state)?.value() else 0
 }
 
+pub spec fn weighting_scale(weightings: Map<Size, Weighting>, factor: Size) -> Int {
+  claim result > 0
+
+  weightings.get(factor)?.scale.value() else 1
+}
+
 pub fn input_value(
   seen: [Observation],
   weightings: Map<Size, Weighting>,
   factor: Size,
   state: Size,
 ) -> Nat {
+  proved require if weightings.get(factor) is some(own) { state < own.weights.size }
   claim result.value() == Inputs { seen, weightings }.value(factor, state)
 
   if seen.any(observation => observation.factor == factor and not observation.states.has(state)) {

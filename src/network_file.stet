@@ -8,7 +8,13 @@ import ./network { Network, are_whole, has_every_row, is_label }
 import ./tables { Row, Table, parse_chance }
 
 pub data Case { name: Text, words: List<Text>, evidence: Evidence }
-pub data NetworkFile { network: Network, cases: List<Case> }
+
+pub type NetworkFile { pub readonly network: Network, pub readonly cases: List<Case> }
+  claim are_about(@cases, @network.factors)
+
+pub spec fn are_about(cases: [Case], factors: [Factor]) -> Bool {
+  every case in cases { case.evidence.is_about(factors) }
+}
 
 // What has been read so far.
 type Draft {
@@ -19,6 +25,7 @@ type Draft {
 }
   claim are_whole(@tables, @factors) and have_distinct_names(@factors)
   claim if @target is some(target) { target < @factors.size }
+  claim are_about(@cases, @factors)
 
 pub fn parse(file: Str) -> NetworkFile {
   claim never panics except ["deep recursion", fraction.exact_quotient]

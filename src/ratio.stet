@@ -22,6 +22,11 @@ pub spec fn Ratio.over(self, other: Ratio) -> Ratio {
   Ratio { part: @part * other.whole, whole: @whole * other.part }
 }
 
+// What a forecast of this chance multiplies by, if the chance is usually `usual`.
+pub spec fn Ratio.shift_from(self, usual: Ratio) -> Ratio {
+  if @part == 0 { Ratio.of(0) } else { @over(usual) }
+}
+
 pub spec fn Ratio.total(terms: [Ratio]) -> Ratio {
   claim if every term in terms { term.whole > 0 } { result.whole > 0 }
 
@@ -44,6 +49,11 @@ pub proof fn total_over_common_whole(terms: [Ratio], parts: [Int], whole: Int) {
 pub proof fn times_of_equals(a: Ratio, b: Ratio, same_a: Ratio, same_b: Ratio) {
   require a.equals(same_a), b.equals(same_b)
   claim a.times(b).equals(same_a.times(same_b))
+}
+
+pub proof fn over_of_equals(a: Ratio, b: Ratio, same_a: Ratio, same_b: Ratio) {
+  require a.equals(same_a), b.equals(same_b), same_b.part > 0
+  claim a.over(b).equals(same_a.over(same_b))
 }
 
 pub proof fn equals_both(a: Ratio, b: Ratio, same: Ratio) {

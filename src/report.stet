@@ -1,6 +1,6 @@
 // What the command prints for people to read.
 import ./factors { Outcome }
-import ./network_file { Case }
+import ./network_file { Case, are_about }
 import ./order { Plan }
 import ./program { Answer, Program }
 
@@ -15,6 +15,8 @@ pub fn size_warning(plan: Plan) -> Text? {
 }
 
 pub fn summary(plan: Plan, program: Program, byte_count: Size, cases: [Case]) -> Text {
+  proved require are_about(cases, program.factors)
+
   order = plan.order.map(factor => program.factors[factor].name)
   var text = "Order ({plan.rule.title}): {listed(order, if_empty: "nothing to eliminate")}\n"
   text += "Size: {size(program)}, {byte_count.with_noun("byte", "bytes")}\n"

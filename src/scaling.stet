@@ -1,9 +1,10 @@
 // The compiler works in whole numbers, and not in the fractions that define an answer. A *weight*
 // is a chance times the scales of the tables that it came from, and this proves that nothing is
 // lost.
-import ./evidence { Observation }
-import ./inputs { Inputs }
-import ./meaning { World, chance_of, first_world, states_of, sum_of_chances, world_chance }
+import ./inputs { Inputs, Weighting, state_weight, weighting_scale }
+import ./meaning {
+  Shifts, World, first_world, shifted_chance, state_count, states_of, sum_of_chances, world_chance,
+}
 import ./network { Network }
 import ./ratio { Ratio }
 import ./tables { Table }
@@ -60,15 +61,41 @@ pub spec fn scale_of(network: Network, count: Int) -> Int {
   scale_of(network, count - 1) * own.scale.value()
 }
 
-// The chance that a weight of the whole network stands for.
-pub spec fn unscaled(network: Network, part: Int) -> Ratio {
-  Ratio { part, whole: scale_of(network, network.factors.size) }
+// The product of the first `count` factors' scales, both their tables' and their weightings'.
+pub spec fn full_scale(network: Network, weightings: Map<Size, Weighting>, count: Int) -> Int {
+  require count <= network.tables.size
+  claim result > 0
+  claim if weightings.size == 0 { result == scale_of(network, count) }
+
+  if count <= 0 { return 1 }
+  factor = count - 1
+  full_scale(network, weightings, factor) * network.tables[factor].scale.value()
+    * weighting_scale(weightings, factor)
 }
 
-pub proof fn weight_is_scaled_chance(network: Network, seen: [Observation]) {
-  claim chance_of(network, seen).equals(unscaled(network, weight(network, Inputs.of(seen))))
+// The chance that a weight of the whole network stands for.
+pub spec fn unscaled(network: Network, weightings: Map<Size, Weighting>, part: Int) -> Ratio {
+  Ratio { part, whole: full_scale(network, weightings, network.factors.size) }
+}
 
-  sums_agree(network, seen, first_world(network), network.factors.size)
+// Each state's weight, over its weighting's scale, is its shift.
+pub spec fn stand_for(weightings: Map<Size, Weighting>, shifts: Shifts, network: Network) -> Bool {
+  every factor in 0..network.factors.size {
+    every state in 0..state_count(network, factor) {
+      shifts.at(factor, state).equals(Ratio {
+        part: state_weight(weightings, factor, state),
+        whole: weighting_scale(weightings, factor),
+      })
+    }
+  }
+}
+
+pub proof fn weight_is_scaled_chance(network: Network, inputs: Inputs, shifts: Shifts) {
+  require stand_for(inputs.weightings, shifts, network)
+  claim shifted_chance(network, inputs.seen, shifts)
+    .equals(unscaled(network, inputs.weightings, weight(network, inputs)))
+
+  sums_agree(network, inputs, shifts, first_world(network), network.factors.size)
 }
 
 // The division in `table_weight` never rounds.
@@ -80,48 +107,71 @@ pub proof fn entry_is_exact(network: Network, factor: Int, world: World) {
     .equals(Ratio { part: table_weight(own, factor, world), whole: own.scale.value() })
 }
 
-proof fn products_agree(network: Network, seen: [Observation], world: World, count: Int) {
-  require count <= network.tables.size
-  claim world_chance(network, seen, world, count).equals(Ratio {
-    part: world_weight(network, Inputs.of(seen), world, count),
-    whole: scale_of(network, count),
+pub proof fn products_agree(
+  network: Network,
+  inputs: Inputs,
+  shifts: Shifts,
+  world: World,
+  count: Int,
+) {
+  require count <= network.tables.size, world.fits(network)
+  require stand_for(inputs.weightings, shifts, network)
+  claim world_chance(network, inputs.seen, shifts, world, count).equals(Ratio {
+    part: world_weight(network, inputs, world, count),
+    whole: full_scale(network, inputs.weightings, count),
   })
 
   if count > 0 {
     factor = count - 1
-    own = network.tables[factor]
-    products_agree(network, seen, world, factor)
+    (own, state) = (network.tables[factor], world.state(factor))
+    earlier = world_chance(network, inputs.seen, shifts, world, factor)
+    scaled = Ratio {
+      part: world_weight(network, inputs, world, factor),
+      whole: full_scale(network, inputs.weightings, factor),
+    }
+
+    entry = Ratio { part: table_weight(own, factor, world), whole: own.scale.value() }
+    products_agree(network, inputs, shifts, world, factor)
     entry_is_exact(network, factor, world)
+    ratio.times_of_equals(earlier, world.entry(network, factor), scaled, entry)
     ratio.times_of_equals(
-      world_chance(network, seen, world, factor),
-      world.entry(network, factor),
+      earlier.times(world.entry(network, factor)),
+      shifts.at(factor, state),
+      scaled.times(entry),
       Ratio {
-        part: world_weight(network, Inputs.of(seen), world, factor),
-        whole: scale_of(network, factor),
+        part: state_weight(inputs.weightings, factor, state),
+        whole: weighting_scale(inputs.weightings, factor),
       },
-      Ratio { part: table_weight(own, factor, world), whole: own.scale.value() },
     )
   }
 }
 
-proof fn sums_agree(network: Network, seen: [Observation], world: World, count: Int) {
-  claim sum_of_chances(network, seen, world, count)
-    .equals(unscaled(network, sum_of_worlds(network, Inputs.of(seen), world, count)))
+proof fn sums_agree(network: Network, inputs: Inputs, shifts: Shifts, world: World, count: Int) {
+  require count <= network.tables.size, world.fits(network)
+  require stand_for(inputs.weightings, shifts, network)
+  claim sum_of_chances(network, inputs.seen, shifts, world, count)
+    .equals(unscaled(network, inputs.weightings, sum_of_worlds(network, inputs, world, count)))
 
   if count <= 0 {
-    products_agree(network, seen, world, network.factors.size)
+    products_agree(network, inputs, shifts, world, network.factors.size)
   } else {
     factor = count - 1
     states = states_of(network, factor)
-    terms =
-      states.map(state => sum_of_chances(network, seen, world.with_state(factor, state), factor))
-    parts = states.map(
-      state => sum_of_worlds(network, Inputs.of(seen), world.with_state(factor, state), factor)
+    terms = states.map(
+      state => sum_of_chances(network, inputs.seen, shifts, world.with_state(factor, state), factor)
     )
-    prove every at, term in terms { term.equals(unscaled(network, parts[at])) } by {
-      sums_agree(network, seen, world.with_state(factor, states[at]), factor)
+    parts =
+      states.map(state => sum_of_worlds(network, inputs, world.with_state(factor, state), factor))
+    prove every at, term in terms {
+      term.equals(unscaled(network, inputs.weightings, parts[at]))
+    } by {
+      sums_agree(network, inputs, shifts, world.with_state(factor, states[at]), factor)
     }
 
-    ratio.total_over_common_whole(terms, parts, scale_of(network, network.factors.size))
+    ratio.total_over_common_whole(
+      terms,
+      parts,
+      full_scale(network, inputs.weightings, network.factors.size),
+    )
   }
 }

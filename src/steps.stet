@@ -77,6 +77,12 @@ pub spec fn run_of(steps: [Step], inputs: Inputs) -> Run {
 }
 
 pub fn evaluate(steps: [Step], seen: [Observation], weightings: Map<Size, Weighting>) -> List<Nat> {
+  proved require every step in steps {
+    if step is :input(factor, state) and weightings.get(factor) is some(own) {
+      state < own.weights.size
+    }
+  }
+
   spec inputs = Inputs { seen, weightings }
   claim result.map(number => number.value()) == run_of(steps, inputs).values
 

@@ -2,74 +2,165 @@
 // that has them could happen.
 part of guarantees
 
-proof fn shares_are_exact(answer: Answer, network: Network, seen: [Observation]) {
-  require answer.shares_out(scaling.weights_by_state(network, Inputs.of(seen), network.target))
-  claim is_exact(answer, network, seen)
+// The weightings stand for the forecasts, and the answer shares out the weights that they give.
+spec fn explain(
+  weightings: Map<Size, Weighting>,
+  answer: Answer,
+  network: Network,
+  evidence: Evidence,
+) -> Bool {
+  inputs = Inputs { seen: evidence.seen, weightings }
+  not defies_tables(network, evidence.forecasts)
+    and stand_for(weightings, shifts_of(network, evidence.forecasts), network)
+    and answer.shares_out(scaling.weights_by_state(network, inputs, network.target))
+}
 
-  sums.every_state_is_summed(network, Inputs.of(seen), network.target)
-  scaling.weight_is_scaled_chance(network, seen)
+proof fn shares_are_exact(
+  answer: Answer,
+  network: Network,
+  evidence: Evidence,
+  weightings: Map<Size, Weighting>,
+) {
+  require explain(weightings, answer, network, evidence)
+  claim is_exact(answer, network, evidence)
+
+  (seen, forecasts) = (evidence.seen, evidence.forecasts)
+  inputs = Inputs { seen, weightings }
+  below = chance_of(network, seen, forecasts)
+  sums.every_state_is_summed(network, inputs, network.target)
+  scaling.weight_is_scaled_chance(network, inputs, shifts_of(network, forecasts))
   if answer is :chances(chances) {
     prove every state, chance in chances {
       outcome = exactly(network.target, state)
-      chance.ratio().equals(chance_of(network, seen + [outcome]).over(chance_of(network, seen)))
+      chance.ratio().equals(chance_of(network, seen + [outcome], forecasts).over(below))
     } by {
-      both = seen + [exactly(network.target, state)]
-      share = Ratio {
-        part: weight(network, Inputs.of(both)),
-        whole: weight(network, Inputs.of(seen)),
-      }
-
-      (above, below) = (chance_of(network, both), chance_of(network, seen))
-      scaling.weight_is_scaled_chance(network, both)
+      both = inputs.seeing(network.target, state)
+      share = Ratio { part: weight(network, both), whole: weight(network, inputs) }
+      above = chance_of(network, both.seen, forecasts)
+      scaling.weight_is_scaled_chance(network, both, shifts_of(network, forecasts))
       ratio.common_whole_cancels(
         above,
         below,
         share.part,
         share.whole,
-        scale_of(network, network.factors.size),
+        full_scale(network, weightings, network.factors.size),
       )
       ratio.equals_both(chance.ratio(), above.over(below), share)
     }
   }
 }
 
-proof fn weight_is_zero_only_then(network: Network, seen: [Observation]) {
-  require every observation in seen { observation.factor < network.factors.size }
-  claim (weight(network, Inputs.of(seen)) == 0)
-    == not any world: World { could_happen(network, seen, world) }
+proof fn weights_are_summed(
+  network: Network,
+  seen: [Observation],
+  forecasts: Map<Size, Row>,
+  weightings: Map<Size, Weighting>,
+  factor: Size,
+) {
+  require factor < network.factors.size
+  require stand_for(weightings, shifts_of(network, forecasts), network)
+  claim is_summed(network, seen, forecasts, factor)
+
+  inputs = Inputs { seen, weightings }
+  by_state = states_of(network, factor)
+    .map(state => chance_of(network, seen + [exactly(factor, state)], forecasts))
+  weights = scaling.weights_by_state(network, inputs, factor)
+  sums.every_state_is_summed(network, inputs, factor)
+  scaling.weight_is_scaled_chance(network, inputs, shifts_of(network, forecasts))
+  prove every at, term in by_state {
+    term.equals(scaling.unscaled(network, weightings, weights[at]))
+  } by {
+    scaling.weight_is_scaled_chance(
+      network,
+      inputs.seeing(factor, at),
+      shifts_of(network, forecasts),
+    )
+  }
+
+  ratio.total_over_common_whole(
+    by_state,
+    weights,
+    full_scale(network, weightings, network.factors.size),
+  )
+  ratio.equals_both(
+    chance_of(network, seen, forecasts),
+    Ratio.total(by_state),
+    scaling.unscaled(network, weightings, weights.sum()),
+  )
+}
+
+proof fn weight_is_zero_only_then(
+  network: Network,
+  evidence: Evidence,
+  weightings: Map<Size, Weighting>,
+) {
+  require every observation in evidence.seen { observation.factor < network.factors.size }
+  require evidence.is_about(network.factors)
+  require stand_for(weightings, shifts_of(network, evidence.forecasts), network)
+
+  spec inputs = Inputs { seen: evidence.seen, weightings }
+  claim (weight(network, inputs) == 0)
+    == not any world: World { could_happen(network, evidence, world) }
 
   count = network.factors.size
   prove every world: World {
     if world.fits(network) {
-      could_happen(network, seen, world)
-        == (world_weight(network, Inputs.of(seen), world, count) > 0)
+      could_happen(network, evidence, world) == (world_weight(network, inputs, world, count) > 0)
     }
   } by {
-    no_term_is_zero(network, seen, world, count)
+    no_term_is_zero(network, inputs, world, count)
+    prove every factor in 0..count {
+      (state_weight(weightings, factor, world.state(factor)) > 0)
+        == is_forecast_to_happen(evidence.forecasts, factor, world.state(factor))
+    } by {
+      no_forecast_is_lost(network, evidence.forecasts, weightings, factor, world.state(factor))
+    }
   }
 
   prove every world: World {
     if world.fits(network) {
-      world_weight(network, Inputs.of(seen), world, count) <= weight(network, Inputs.of(seen))
+      world_weight(network, inputs, world, count) <= weight(network, inputs)
     }
   } by {
-    each_world_counts(network, seen, world, first_world(network), count)
+    each_world_counts(network, inputs, world, first_world(network), count)
   }
 
-  if not any world: World { could_happen(network, seen, world) } {
-    only_worlds_count(network, seen, first_world(network), count)
+  if not any world: World { could_happen(network, evidence, world) } {
+    only_worlds_count(network, inputs, first_world(network), count)
   }
 }
 
-proof fn no_term_is_zero(network: Network, seen: [Observation], world: World, count: Int) {
+spec fn is_forecast_to_happen(forecasts: Map<Size, Row>, factor: Size, state: Size) -> Bool {
+  chance = forecasts.get(factor)?.chances.get(state) else return true
+  chance.numerator.value() > 0
+}
+
+proof fn no_forecast_is_lost(
+  network: Network,
+  forecasts: Map<Size, Row>,
+  weightings: Map<Size, Weighting>,
+  factor: Size,
+  state: Size,
+) {
+  require stand_for(weightings, shifts_of(network, forecasts), network)
+  require factor < network.factors.size, state < state_count(network, factor)
+  claim (state_weight(weightings, factor, state) > 0)
+    == is_forecast_to_happen(forecasts, factor, state)
+
+  shifting.usual_chance_is_weight(network, factor, state)
+  prove shift(network, forecasts, factor, state)
+    .equals(shifts_of(network, forecasts).at(factor, state))
+}
+
+proof fn no_term_is_zero(network: Network, inputs: Inputs, world: World, count: Int) {
   require count <= network.tables.size
-  claim (world_weight(network, Inputs.of(seen), world, count) > 0) == every factor in 0..count {
-    evidence.allows(seen, factor, world.state(factor))
+  claim (world_weight(network, inputs, world, count) > 0) == every factor in 0..count {
+    inputs.value(factor, world.state(factor)) > 0
       and has_a_chance(network.tables[factor], factor, world)
   }
 
   if count > 0 {
-    no_term_is_zero(network, seen, world, count - 1)
+    no_term_is_zero(network, inputs, world, count - 1)
     no_chance_is_lost(network.tables[count - 1], count - 1, world)
   }
 }
@@ -80,38 +171,38 @@ proof fn no_chance_is_lost(own: Table, factor: Int, world: World) {
 
 proof fn each_world_counts(
   network: Network,
-  seen: [Observation],
+  inputs: Inputs,
   goal: World,
   start: World,
   count: Int,
 ) {
   require goal.fits(network), start.states.size == goal.states.size, 0 <= count <= goal.states.size
   require every factor in count..goal.states.size { start.states[factor] == goal.states[factor] }
-  claim world_weight(network, Inputs.of(seen), goal, network.factors.size)
-    <= sum_of_worlds(network, Inputs.of(seen), start, count)
+  claim world_weight(network, inputs, goal, network.factors.size)
+    <= sum_of_worlds(network, inputs, start, count)
 
   if count > 0 {
     factor = count - 1
-    each_world_counts(network, seen, goal, start.with_state(factor, goal.state(factor)), factor)
+    each_world_counts(network, inputs, goal, start.with_state(factor, goal.state(factor)), factor)
     prove states_of(network, factor)[goal.state(factor)] == goal.state(factor)
   }
 }
 
-proof fn only_worlds_count(network: Network, seen: [Observation], start: World, count: Int) {
+proof fn only_worlds_count(network: Network, inputs: Inputs, start: World, count: Int) {
   require start.fits(network), count <= network.factors.size
   require every world: World {
     if world.fits(network) {
-      world_weight(network, Inputs.of(seen), world, network.factors.size) == 0
+      world_weight(network, inputs, world, network.factors.size) == 0
     }
   }
 
-  claim sum_of_worlds(network, Inputs.of(seen), start, count) == 0
+  claim sum_of_worlds(network, inputs, start, count) == 0
 
   if count > 0 {
     prove every state in states_of(network, count - 1) {
-      sum_of_worlds(network, Inputs.of(seen), start.with_state(count - 1, state), count - 1) == 0
+      sum_of_worlds(network, inputs, start.with_state(count - 1, state), count - 1) == 0
     } by {
-      only_worlds_count(network, seen, start.with_state(count - 1, state), count - 1)
+      only_worlds_count(network, inputs, start.with_state(count - 1, state), count - 1)
     }
   }
 }
