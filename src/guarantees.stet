@@ -7,10 +7,12 @@ part proofs/guarantees
 import ./certainty
 import ./compiler { compile }
 import ./evidence { Evidence, Observation, exactly }
+import ./forecasting { are_alike }
 import ./inputs { Inputs, Weighting, state_weight }
 import ./listing
 import ./meaning {
-  World, chance_of, defies_tables, first_world, no_shifts, shift, shifts_of, state_count, states_of,
+  World, chance_of, defies_tables, first_world, no_shifts, shift, shifts_of, usual_chance,
+  state_count, states_of,
 }
 import ./network { Network }
 import ./program { Answer, Program }
@@ -154,6 +156,135 @@ pub proof fn impossible_when_no_world_fits(network: Network, order: [Size], evid
       weight_is_zero_only_then(network, evidence, weightings)
     }
   }
+}
+
+// A forecast that's given alone, and isn't impossible, leaves its factor with exactly its chances.
+pub proof fn forecast_alone_comes_out(
+  network: Network,
+  order: [Size],
+  evidence: Evidence,
+  factor: Size,
+) {
+  require network.is_elimination_order(order), evidence.is_about(network.factors)
+  require evidence.seen.size == 0, evidence.forecasts.has(factor)
+  require every other, _ in evidence.forecasts { other == factor }
+
+  spec forecasts = evidence.forecasts
+  claim if compile(network, order) returns program and program.answer(evidence) returns answer {
+    if defies_tables(network, forecasts) {
+      answer is :impossible
+    } else {
+      answer is :chances(chances)
+        and chance_of(network, [], forecasts).equals(Ratio.of(1))
+        and every state, given in forecasts[factor].chances {
+          chance_of(network, [exactly(factor, state)], forecasts).equals(given.ratio())
+            and (factor != network.target or chances[state].ratio().equals(given.ratio()))
+        }
+    }
+  }
+
+  answers_are_exact(network, order, evidence)
+  if not defies_tables(network, forecasts)
+      and compile(network, order) returns program
+      and program.answer(evidence) returns answer {
+    unobserved_is_summed_under_forecasts(network, order, evidence, factor)
+    prove every state, given in forecasts[factor].chances {
+      chance_of(network, [exactly(factor, state)], forecasts).equals(given.ratio())
+    } by {
+      forecasting.state_gets_its_forecast(network, forecasts, factor, state)
+    }
+
+    forecast_totals_one(network, forecasts, factor)
+    if answer is :chances(chances) and factor == network.target {
+      prove every state, given in forecasts[factor].chances {
+        chances[state].ratio().equals(given.ratio())
+      } by {
+        (above, below) = (
+          chance_of(network, [exactly(factor, state)], forecasts),
+          chance_of(network, [], forecasts),
+        )
+        ratio.over_of_equals(above, below, given.ratio(), Ratio.of(1))
+        ratio.equals_both(chances[state].ratio(), given.ratio(), above.over(below))
+      }
+    }
+  }
+}
+
+// Listing all of a factor's states changes no answer, whatever else is given.
+pub proof fn listing_every_state_changes_nothing(
+  network: Network,
+  order: [Size],
+  before: Evidence,
+  after: Evidence,
+  list: Observation,
+) {
+  require network.is_elimination_order(order), before.is_about(network.factors)
+  require after.seen == before.seen + [list], identical(after.forecasts, before.forecasts)
+  require every state in states_of(network, list.factor) { list.states.has(state) }
+  claim if compile(network, order) returns program
+      and program.answer(before) returns one
+      and program.answer(after) returns other {
+    are_same(one, other)
+  }
+
+  if not defies_tables(network, before.forecasts) {
+    prove every factor in 0..network.factors.size {
+      every state in 0..state_count(network, factor) {
+        shift(network, before.forecasts, factor, state).whole > 0
+      }
+    } by {
+      forecasting.shifts_are_numbers(network, before.forecasts, factor, state)
+    }
+  }
+
+  alike_answer_alike(network, order, before, after)
+}
+
+// Nor does forecasting its usual chances.
+pub proof fn usual_forecast_changes_nothing(
+  network: Network,
+  order: [Size],
+  before: Evidence,
+  after: Evidence,
+  factor: Size,
+) {
+  require network.is_elimination_order(order)
+  require before.is_about(network.factors), after.is_about(network.factors)
+  require after.seen == before.seen, after.forecasts.has(factor), not before.forecasts.has(factor)
+  require every other: Size {
+    other == factor or after.forecasts.get(other) == before.forecasts.get(other)
+  }
+
+  require every state, chance in after.forecasts[factor].chances {
+    chance.ratio().equals(usual_chance(network, factor, state))
+  }
+
+  claim if compile(network, order) returns program
+      and program.answer(before) returns one
+      and program.answer(after) returns other {
+    are_same(one, other)
+  }
+
+  prove defies_tables(network, before.forecasts) == defies_tables(network, after.forecasts)
+
+  if not defies_tables(network, before.forecasts) {
+    prove every other in 0..network.factors.size {
+      every state in 0..state_count(network, other) {
+        shift(network, before.forecasts, other, state).whole > 0
+      }
+    } by {
+      forecasting.shifts_are_numbers(network, before.forecasts, other, state)
+    }
+  }
+
+  alike_answer_alike(network, order, before, after)
+}
+
+pub spec fn are_same(a: Answer, b: Answer) -> Bool {
+  :chances(chances) = a else return b is :impossible
+  b is :chances(others)
+    and others.size == chances.size
+    and every state, chance in chances { chance.ratio().equals(others[state].ratio()) }
 }
 
 pub spec fn is_exact(answer: Answer, network: Network, evidence: Evidence) -> Bool {

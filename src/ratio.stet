@@ -46,6 +46,29 @@ pub proof fn total_over_common_whole(terms: [Ratio], parts: [Int], whole: Int) {
   }
 }
 
+pub proof fn total_of_multiples(terms: [Ratio], others: [Ratio], multiplier: Ratio) {
+  require terms.size == others.size, multiplier.whole > 0
+  require every at, term in terms { term.equals(multiplier.times(others[at])) }
+  claim Ratio.total(terms).equals(multiplier.times(Ratio.total(others)))
+
+  if terms.last() is some(last) {
+    count = terms.size - 1
+    total_of_multiples(terms[..count], others[..count], multiplier)
+    sum_of_multiples(
+      Ratio.total(terms[..count]),
+      last,
+      Ratio.total(others[..count]),
+      others[count],
+      multiplier,
+    )
+  }
+}
+
+proof fn sum_of_multiples(a: Ratio, b: Ratio, x: Ratio, y: Ratio, multiplier: Ratio) {
+  require a.equals(multiplier.times(x)), b.equals(multiplier.times(y)), multiplier.whole > 0
+  claim a.plus(b).equals(multiplier.times(x.plus(y)))
+}
+
 pub proof fn times_of_equals(a: Ratio, b: Ratio, same_a: Ratio, same_b: Ratio) {
   require a.equals(same_a), b.equals(same_b)
   claim a.times(b).equals(same_a.times(same_b))
@@ -54,6 +77,11 @@ pub proof fn times_of_equals(a: Ratio, b: Ratio, same_a: Ratio, same_b: Ratio) {
 pub proof fn over_of_equals(a: Ratio, b: Ratio, same_a: Ratio, same_b: Ratio) {
   require a.equals(same_a), b.equals(same_b), same_b.part > 0
   claim a.over(b).equals(same_a.over(same_b))
+}
+
+pub proof fn divisor_is_positive(quotient: Ratio, a: Ratio, b: Ratio) {
+  require quotient.equals(a.over(b)), a.whole > 0
+  claim b.part > 0
 }
 
 pub proof fn equals_both(a: Ratio, b: Ratio, same: Ratio) {

@@ -204,8 +204,27 @@ proof fn keeps_one_state(sum: PartialSum, more: Outcome, count: Int, world: Worl
   }
 }
 
-proof fn keeps_one_world(sum: PartialSum, more: Outcome, count: Int, world: World) {
+pub proof fn keeps_one_world(sum: PartialSum, more: Outcome, count: Int, world: World) {
   spec is_kept = count <= more.factor or world.state(more.factor) == more.state
   claim world_weight(sum.network, sum.inputs.seeing(more.factor, more.state), world, count)
     == if is_kept { world_weight(sum.network, sum.inputs, world, count) } else { 0 }
+}
+
+pub proof fn each_world_counts(
+  network: Network,
+  inputs: Inputs,
+  goal: World,
+  start: World,
+  count: Int,
+) {
+  require goal.fits(network), start.states.size == goal.states.size, 0 <= count <= goal.states.size
+  require every factor in count..goal.states.size { start.states[factor] == goal.states[factor] }
+  claim world_weight(network, inputs, goal, network.factors.size)
+    <= sum_of_worlds(network, inputs, start, count)
+
+  if count > 0 {
+    factor = count - 1
+    each_world_counts(network, inputs, goal, start.with_state(factor, goal.state(factor)), factor)
+    prove states_of(network, factor)[goal.state(factor)] == goal.state(factor)
+  }
 }

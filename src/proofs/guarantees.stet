@@ -122,7 +122,7 @@ proof fn weight_is_zero_only_then(
       world_weight(network, inputs, world, count) <= weight(network, inputs)
     }
   } by {
-    each_world_counts(network, inputs, world, first_world(network), count)
+    sums.each_world_counts(network, inputs, world, first_world(network), count)
   }
 
   if not any world: World { could_happen(network, evidence, world) } {
@@ -169,25 +169,6 @@ proof fn no_chance_is_lost(own: Table, factor: Int, world: World) {
   claim (table_weight(own, factor, world) > 0) == has_a_chance(own, factor, world)
 }
 
-proof fn each_world_counts(
-  network: Network,
-  inputs: Inputs,
-  goal: World,
-  start: World,
-  count: Int,
-) {
-  require goal.fits(network), start.states.size == goal.states.size, 0 <= count <= goal.states.size
-  require every factor in count..goal.states.size { start.states[factor] == goal.states[factor] }
-  claim world_weight(network, inputs, goal, network.factors.size)
-    <= sum_of_worlds(network, inputs, start, count)
-
-  if count > 0 {
-    factor = count - 1
-    each_world_counts(network, inputs, goal, start.with_state(factor, goal.state(factor)), factor)
-    prove states_of(network, factor)[goal.state(factor)] == goal.state(factor)
-  }
-}
-
 proof fn only_worlds_count(network: Network, inputs: Inputs, start: World, count: Int) {
   require start.fits(network), count <= network.factors.size
   require every world: World {
@@ -203,6 +184,92 @@ proof fn only_worlds_count(network: Network, inputs: Inputs, start: World, count
       sum_of_worlds(network, inputs, start.with_state(count - 1, state), count - 1) == 0
     } by {
       only_worlds_count(network, inputs, start.with_state(count - 1, state), count - 1)
+    }
+  }
+}
+
+proof fn forecast_totals_one(network: Network, forecasts: Map<Size, Row>, factor: Size) {
+  require forecasts.has(factor), forecasts[factor].chances.size == state_count(network, factor)
+  require is_summed(network, [], forecasts, factor)
+  require every state, given in forecasts[factor].chances {
+    chance_of(network, [exactly(factor, state)], forecasts).equals(given.ratio())
+  }
+
+  claim chance_of(network, [], forecasts).equals(Ratio.of(1))
+
+  by_state =
+    states_of(network, factor).map(state => chance_of(network, [exactly(factor, state)], forecasts))
+  given = forecasts[factor].chances.map(chance => chance.ratio())
+  ratio.total_of_multiples(by_state, given, Ratio.of(1))
+  prove Ratio.total(given) == tables.school_sum(forecasts[factor].chances)
+  ratio.equals_both(Ratio.total(by_state), Ratio.of(1), Ratio.total(given))
+  ratio.equals_both(chance_of(network, [], forecasts), Ratio.of(1), Ratio.total(by_state))
+}
+
+proof fn alike_answer_alike(network: Network, order: [Size], a: Evidence, b: Evidence) {
+  require network.is_elimination_order(order),
+    a.is_about(network.factors),
+    b.is_about(network.factors)
+  require defies_tables(network, a.forecasts) == defies_tables(network, b.forecasts)
+  require defies_tables(network, a.forecasts) or are_alike(network, a, b)
+  claim if compile(network, order) returns program
+      and program.answer(a) returns one
+      and program.answer(b) returns other {
+    are_same(one, other)
+  }
+
+  answers_are_exact(network, order, a)
+  answers_are_exact(network, order, b)
+  if compile(network, order) returns program
+      and program.answer(a) returns one
+      and program.answer(b) returns other
+      and not defies_tables(network, a.forecasts) {
+    exact_answers_are_same(network, a, b, one, other)
+  }
+}
+
+proof fn exact_answers_are_same(
+  network: Network,
+  a: Evidence,
+  b: Evidence,
+  one: Answer,
+  other: Answer,
+) {
+  require is_exact(one, network, a), is_exact(other, network, b), are_alike(network, a, b)
+  require not defies_tables(network, a.forecasts), not defies_tables(network, b.forecasts)
+  claim are_same(one, other)
+
+  (all_a, all_b) =
+    (chance_of(network, a.seen, a.forecasts), chance_of(network, b.seen, b.forecasts))
+  forecasting.alike_have_one_chance(network, a, b, [])
+  prove all_a.equals(all_b)
+  first = exactly(network.target, 0)
+  forecasting.alike_have_one_chance(network, a, b, [first])
+  if one is :chances(chances) {
+    ratio.divisor_is_positive(
+      chances[0].ratio(),
+      chance_of(network, a.seen + [first], a.forecasts),
+      all_a,
+    )
+  }
+
+  if other is :chances(others) {
+    ratio.divisor_is_positive(
+      others[0].ratio(),
+      chance_of(network, b.seen + [first], b.forecasts),
+      all_b,
+    )
+  }
+
+  if one is :chances(chances) and other is :chances(others) {
+    prove every state, chance in chances { chance.ratio().equals(others[state].ratio()) } by {
+      outcome = exactly(network.target, state)
+      part_a = chance_of(network, a.seen + [outcome], a.forecasts)
+      part_b = chance_of(network, b.seen + [outcome], b.forecasts)
+      forecasting.alike_have_one_chance(network, a, b, [outcome])
+      ratio.over_of_equals(part_a, all_a, part_b, all_b)
+      ratio.equals_both(chance.ratio(), part_b.over(all_b), part_a.over(all_a))
+      ratio.equals_both(chance.ratio(), others[state].ratio(), part_b.over(all_b))
     }
   }
 }
