@@ -1,8 +1,9 @@
 // What an officer knows about a field, and the words that say it.
-import ./factors { Factor, find_factor }
+import ./factors { Factor, find_factor, have_distinct_names }
 import ./fraction { Fraction }
 import ./lines { Mistake }
 import ./tables { Row, parse_chance }
+import ./wording { are_entries, are_states, gives_chance, is_entry, is_list, say }
 
 // The factor is in one of these states.
 pub data Observation { factor: Size, states: List<Size> }
@@ -30,11 +31,18 @@ pub spec fn Evidence.is_about(self, factors: [Factor]) -> Bool {
 
 // Reads words such as soil=sandy, soil=loam,clay and pests=few:20%,many:80%.
 pub fn parse_evidence(factors: [Factor], words: [Text]) -> Evidence {
-  claim if succeeds { result.is_about(factors) }
+  claim if succeeds { result.is_about(factors) and say(words, factors, result) }
+
+  // Any of a factor's states can be observed, alone or in a list.
+  claim if have_distinct_names(factors) and every word in words {
+    any observation: Observation { is_list(word, factors, observation) }
+  } {
+    succeeds
+  }
 
   var evidence = Evidence {}
-  for word in words {
-    invariant evidence.is_about(factors)
+  for at, word in words {
+    invariant evidence.is_about(factors) and say(words[..at], factors, evidence)
 
     (name, some(rest)) = word.cut('=')
       else fail Mistake { message: "expected FACTOR=STATE, but found `{word}`" }
@@ -54,11 +62,22 @@ pub fn parse_evidence(factors: [Factor], words: [Text]) -> Evidence {
 
 // Reads entries such as many:80% and few:20%, and puts their chances in the order of the states.
 fn parse_forecast(factor: Factor, entries: [Str]) -> Row {
-  claim if succeeds { result.chances.size == factor.states.size }
+  claim if succeeds {
+    are_entries(entries.map(entry => entry.bytes), factor, result)
+  }
 
   states = find_states(factor, entries.map(entry => entry.cut(':').0))
   var written = List<Fraction?>.filled(factor.states.size, none)
   for at, entry in entries {
+    invariant written.size == factor.states.size
+    invariant every done in 0..at {
+      written[states[done]] is some(chance) and gives_chance(entries[done], chance)
+    }
+
+    invariant every state, chance in written {
+      chance is none or any done in 0..at { states[done] == state }
+    }
+
     (_, some(chance)) = entry.cut(':') else fail Mistake {
       message: "`{entry}` needs a chance, as other states in its word have one",
     }
@@ -68,6 +87,11 @@ fn parse_forecast(factor: Factor, entries: [Str]) -> Row {
 
   var chances = List<Fraction>(), missing = List<Str>()
   for state, name in factor.states {
+    invariant if missing.is_empty() {
+      chances.size == state
+        and every done, chance in chances { written[done] is some(own) and own == chance }
+    }
+
     if written[state] is some(chance) { chances.push(chance) } else { missing.push(name) }
   }
 
@@ -75,19 +99,22 @@ fn parse_forecast(factor: Factor, entries: [Str]) -> Row {
     fail Mistake { message: "the forecast of {factor.name} leaves out: {missing.join(" ")}" }
   }
 
-  Row.of(chances) catch wrong {
+  forecast = Row.of(chances) catch wrong {
     fail Mistake { message: "the forecast of {factor.name} totals {wrong.total}, and not 1" }
   }
+
+  prove every at, entry in entries { is_entry(entry, factor, forecast, states[at]) }
+  prove every state in 0..factor.states.size {
+    written[state] is not none and any at in 0..entries.size { states[at] == state }
+  }
+
+  forecast
 }
 
 fn find_states(factor: Factor, names: [Str]) -> List<Size> {
-  claim if succeeds {
-    result.size == names.size and every at, state in result {
-      state < factor.states.size
-        and factor.states[state] == names[at]
-        and not result[..at].has(state)
-    }
-  }
+  spec written = names.map(name => name.bytes)
+  claim if succeeds { are_states(written, factor, result) }
+  claim if any states: List<Size> { are_states(written, factor, states) } { succeeds }
 
   var states = Set<Size>()
   for at, name in names {

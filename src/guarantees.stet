@@ -6,7 +6,7 @@ part proofs/guarantees
 
 import ./certainty
 import ./compiler { compile }
-import ./evidence { Evidence, Observation, exactly }
+import ./evidence { Evidence, Observation, exactly, parse_evidence }
 import ./forecasting { are_alike }
 import ./inputs { Inputs, Weighting, state_weight }
 import ./listing
@@ -21,6 +21,7 @@ import ./scaling { full_scale, stand_for, sum_of_worlds, table_weight, weight, w
 import ./shifting
 import ./sums
 import ./tables { Row, Table }
+import ./wording { includes }
 
 // Each chance is exactly P(state and observations) / P(observations), in any elimination order. P
 // is the chance that the tables give, once any forecasts have shifted it.
@@ -278,6 +279,31 @@ pub proof fn usual_forecast_changes_nothing(
   }
 
   alike_answer_alike(network, order, before, after)
+}
+
+// The same words give the same answer in any order.
+pub proof fn order_of_words_changes_nothing(
+  network: Network,
+  order: [Size],
+  words: [Text],
+  reordered: [Text],
+) {
+  require network.is_elimination_order(order), is_permutation(words, reordered)
+  claim if compile(network, order) returns program
+      and parse_evidence(network.factors, words) returns a
+      and parse_evidence(network.factors, reordered) returns b
+      and program.answer(a) returns one
+      and program.answer(b) returns other {
+    are_same(one, other)
+  }
+
+  if parse_evidence(network.factors, words) returns a
+      and parse_evidence(network.factors, reordered) returns b {
+    wording.more_words_say_more(words, reordered, network.factors, a, b)
+    wording.more_words_say_more(reordered, words, network.factors, b, a)
+    same_readings_are_alike(network, a, b)
+    alike_answer_alike(network, order, a, b)
+  }
 }
 
 pub spec fn are_same(a: Answer, b: Answer) -> Bool {

@@ -273,3 +273,25 @@ proof fn exact_answers_are_same(
     }
   }
 }
+
+proof fn same_readings_are_alike(network: Network, a: Evidence, b: Evidence) {
+  require includes(a, b), includes(b, a)
+  claim defies_tables(network, a.forecasts) == defies_tables(network, b.forecasts)
+  claim are_alike(network, a, b)
+
+  prove every factor in 0..network.factors.size {
+    every state in 0..state_count(network, factor) {
+      usual_chance(network, factor, state).part == 0
+        or shift(network, a.forecasts, factor, state)
+          .equals(shift(network, b.forecasts, factor, state))
+    }
+  } by {
+    usual = usual_chance(network, factor, state)
+    shifting.usual_chance_is_weight(network, factor, state)
+    if usual.part != 0
+        and a.forecasts.get(factor)?.chances.get(state) is some(one)
+        and b.forecasts.get(factor)?.chances.get(state) is some(other) {
+      ratio.over_of_equals(one.ratio(), usual, other.ratio(), usual)
+    }
+  }
+}
