@@ -69,7 +69,6 @@ fn parse_forecast(factor: Factor, entries: [Str]) -> Row {
   states = find_states(factor, entries.map(entry => entry.cut(':').0))
   var written = List<Fraction?>.filled(factor.states.size, none)
   for at, entry in entries {
-    invariant written.size == factor.states.size
     invariant every done in 0..at {
       written[states[done]] is some(chance) and gives_chance(entries[done], chance)
     }

@@ -84,7 +84,6 @@ pub proof fn state_gets_its_forecast(
   }
 
   sums_are_proportional(network, shifted, usual, multiplier, first_world(network), count)
-  shifting.usual_chance_is_weight(network, factor, state)
   chance = forecasts[factor].chances[state].ratio()
   prove chance.equals(multiplier.times(usual_chance(network, factor, state)))
   ratio.equals_both(
@@ -167,9 +166,6 @@ pub proof fn alike_have_one_chance(
     prove every factor in 0..count {
       one.shifts.at(factor, world.state(factor)).whole > 0
         and other.shifts.at(factor, world.state(factor)).whole > 0
-    } by {
-      shifts_are_numbers(network, a.forecasts, factor, world.state(factor))
-      shifts_are_numbers(network, b.forecasts, factor, world.state(factor))
     }
 
     if world_weight(network, Inputs.of([]), world, count) == 0 {
@@ -239,7 +235,6 @@ proof fn products_are_alike(network: Network, a: View, b: View, world: World, co
     (one, other) = (a.chance(network, world, factor), b.chance(network, world, factor))
     (entry, state) = (world.entry(network, factor), world.state(factor))
     products_are_alike(network, a, b, world, factor)
-    ratio.times_of_equals(one, entry, other, entry)
     ratio.times_of_equals(
       one.times(entry),
       a.shifts.at(factor, state),

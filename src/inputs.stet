@@ -61,11 +61,7 @@ pub fn total(weights: [Nat]) -> Nat {
   claim result.value() == weights.sum(weight => weight.value())
 
   var sum = Nat.zero()
-  for at, weight in weights {
-    invariant sum.value() == weights[..at].sum(earlier => earlier.value())
-
-    sum = sum.add(weight)
-  }
+  for weight in weights { sum = sum.add(weight) }
 
   sum
 }

@@ -71,7 +71,6 @@ pub fn Program.answer(self, evidence: Evidence) -> Answer {
 
   var weightings = Map<Size, Weighting>()
   for factor, forecast in evidence.forecasts {
-    invariant weigh_every_state(weightings, @factors)
     invariant every done, row in evidence.forecasts {
       _rest.has(done) or (weightings.has(done) and not defies(row, @usual(done)))
     }

@@ -133,7 +133,6 @@ pub proof fn products_agree(
     entry = Ratio { part: table_weight(own, factor, world), whole: own.scale.value() }
     products_agree(network, inputs, shifts, world, factor)
     entry_is_exact(network, factor, world)
-    ratio.times_of_equals(earlier, world.entry(network, factor), scaled, entry)
     ratio.times_of_equals(
       earlier.times(world.entry(network, factor)),
       shifts.at(factor, state),

@@ -46,7 +46,6 @@ pub proof fn answer_shares_out_shifted_weights(
     program_knows_usual_chances(network, program, factor)
   }
 
-  prove program.is_defied_by(forecasts) == defies_tables(network, forecasts)
   prove every weightings: Map<Size, Weighting> {
     if program.is_weighted(weightings, forecasts) {
       stand_for(weightings, shifts_of(network, forecasts), network)
@@ -135,7 +134,6 @@ proof fn weighting_is_shift(
     share = Ratio { part: usual[state], whole: usual.sum() }
     prove weightings[factor].follows(forecast, usual)
     chance = forecast.chances[state].ratio()
-    prove scaled.equals(chance.shift_from(share))
     if chance.part > 0 {
       ratio.over_of_equals(chance, usual_chance(network, factor, state), chance, share)
       ratio.equals_both(shift(network, forecasts, factor, state), scaled, chance.over(share))

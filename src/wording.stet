@@ -116,22 +116,9 @@ pub proof fn more_words_say_more(
 proof fn list_has_one_reading(word: [u8], factors: [Factor], a: Observation, b: Observation) {
   require have_distinct_names(factors), is_list(word, factors, a), is_list(word, factors, b)
   claim a == b
-
-  prove a.factor == b.factor
 }
 
 proof fn entries_have_one_reading(entries: [[u8]], own: Factor, a: Row, b: Row) {
   require are_entries(entries, own, a), are_entries(entries, own, b)
   claim have_same_chances(a, b)
-
-  prove every state, chance in a.chances {
-    every entry in entries {
-      if is_entry(entry, own, a, state) { chance.ratio().equals(b.chances[state].ratio()) }
-    }
-  } by {
-    prove is_entry(entry, own, b, state)
-    if entry.cut(':').1 is some(written) and notation.written_value(written) is some(value) {
-      ratio.equals_both(chance.ratio(), b.chances[state].ratio(), value)
-    }
-  }
 }

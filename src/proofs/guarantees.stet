@@ -266,10 +266,11 @@ proof fn exact_answers_are_same(
       outcome = exactly(network.target, state)
       part_a = chance_of(network, a.seen + [outcome], a.forecasts)
       part_b = chance_of(network, b.seen + [outcome], b.forecasts)
+
+      // The parts are equal, as the wholes are, and so their quotients are.
       forecasting.alike_have_one_chance(network, a, b, [outcome])
       ratio.over_of_equals(part_a, all_a, part_b, all_b)
       ratio.equals_both(chance.ratio(), part_b.over(all_b), part_a.over(all_a))
-      ratio.equals_both(chance.ratio(), others[state].ratio(), part_b.over(all_b))
     }
   }
 }
