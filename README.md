@@ -125,16 +125,22 @@ weights soon outgrow 64 bits. `phone_answer` in test/phone.py does all of this.
 ## What's proved
 
 src/meaning.stet defines an answer: multiply the tables' fractions for each combination of states,
-and add them up. src/guarantees.stet has the main claims.
+multiply by what each forecast makes of it, and add up those that the observations and lists allow.
+src/guarantees.stet has the main claims.
 
-**Answers,** for every network and any observations:
+**Answers,** for every network and any observations, lists and forecasts:
 
 - Each chance equals the one in that definition, whatever order the factors were eliminated in.
   Working in whole numbers rounds nothing, and an answer's chances total one.
 - An unobserved factor is summed over: the chance of making some observations is the sum, over that
   factor's states, of the chance of making them with the factor in that state.
-- The answer is "impossible" exactly when no combination of states both matches the observations and
-  has some chance in every table. With nothing observed, it's never "impossible".
+- The answer is "impossible" exactly when a forecast gives some chance to a state whose usual chance
+  is 0, or no combination of states both matches the observations and lists, and has some chance in
+  every table and forecast. With no words, it's never "impossible".
+- Words that are accepted in two orders give the same answer in both.
+- A forecast that's given alone, and isn't impossible, leaves its factor with exactly the forecast's
+  chances.
+- Listing all of a factor's states, or forecasting its usual chances, changes no answer.
 
 **The saved text** is exactly what src/layout.stet spells out, which is the format above. The reader
 that `run` uses never refuses it, and gets the same program back, so it gives those same answers.
@@ -148,7 +154,10 @@ one byte changed or is cut short anywhere.
 - A network that's accepted has no carriage return without an LF right after it.
 - A decimal, a percentage or a fraction is read as exactly the number that's written, with any
   number of digits, and no other word is read as a chance.
-- A word is taken as an observation exactly when it's a factor's name, `=` and one of its states.
+- A word is taken as an observation or a list exactly when it's a factor's name, `=` and one or more
+  of its states, with commas between them and none twice.
+- A forecast that's accepted names every state of its factor and no other. Its chances are exactly
+  the ones that are written, and total one. No word is left out of an answer.
 - Every network that's accepted compiles, given enough memory and stack. Choosing the order,
   compiling and answering all come to an end. None of them panics, and nor does reading either kind
   of file or writing a program, apart from the check on reduced fractions below.
@@ -157,6 +166,8 @@ one byte changed or is cut short anywhere.
 
 - That a valid network file is accepted, and that its headings, row labels, `ask` and cases are
   matched to the right factors and states. The proofs about answers start from the tables as read.
+- That a valid forecast is accepted, and that a second one for a factor, or one that names a state
+  twice, is refused.
 - That `run` refuses an older program or a malformed one, and what each refusal says.
 - The command line, saving the file whole, and all that's printed, including the percentages and
   that fractions are in lowest terms.
@@ -168,7 +179,8 @@ one byte changed or is cut short anywhere.
 
 Random networks, written in decimals, percentages and fractions, are compared with a model that
 visits every combination. test/phone.py checks saved programs with a separate evaluator and model,
-on factors of one to four states, chances of zero and impossible observations.
+on factors of one to four states, chances of zero and impossible observations. Both draw lists and
+forecasts too.
 
 **Checked on every run:** reducing a fraction leaves no remainder, since the library's greatest
 common divisor isn't proved. A chance that's shown as a percentage is at most one.
@@ -190,6 +202,10 @@ so rows with many different denominators make long constants: 4,096 rows of coun
 `1234/5678` took only 33,000 steps, but 21 MB. Decimals and percentages share theirs.
 Answering keeps every step's result, so its memory grows with the square of a chain's length, to
 1.4 GB for 20,000 factors.
+
+A list costs no more than a single state. A forecast adds a pass through the steps for each of its
+factor's states, and makes the last pass's numbers longer. The grid of 14 by 14 is answered in 4 s and
+3.2 GB, or with two forecasts in 14 s and 4.3 GB. The chain of 5,000 takes 7 s with 200 forecasts.
 
 | Network | Steps | Time and memory to compile |
 |-|-:|-|

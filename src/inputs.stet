@@ -62,7 +62,6 @@ pub fn total(weights: [Nat]) -> Nat {
 
   var sum = Nat.zero()
   for weight in weights { sum = sum.add(weight) }
-
   sum
 }
 
@@ -72,6 +71,8 @@ pub spec fn weigh_every_state(weightings: Map<Size, Weighting>, factors: [Factor
   }
 }
 
+// What decides every input: 0 for a state that's ruled out, or else its weight in a weighting,
+// or 1.
 pub spec data Inputs { seen: List<Observation>, weightings: Map<Size, Weighting> }
 
 pub spec fn Inputs.of(seen: [Observation]) -> Inputs { Inputs { seen, weightings: Map() } }

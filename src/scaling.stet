@@ -1,6 +1,6 @@
 // The compiler works in whole numbers, and not in the fractions that define an answer. A *weight*
-// is a chance times the scales of the tables that it came from, and this proves that nothing is
-// lost.
+// is a chance times the scales of the tables and the weightings that it came from, and this proves
+// that nothing is lost.
 import ./inputs { Inputs, Weighting, state_weight, weighting_scale }
 import ./meaning {
   Shifts, World, first_world, shifted_chance, state_count, states_of, sum_of_chances, world_chance,
