@@ -30,14 +30,14 @@ asked about:
 | `rainfall=low:60%,normal:0.3,high:1/10` | A **forecast.** The factor has these new chances. |
 
 A word names its states in any order, and none of them twice. A forecast names every state, even
-those that it gives 0. Its chances are written as in a table, and have to total exactly one. A factor
-can have only one forecast.
+those that it gives 0. Its chances are written as in a table, and have to total exactly one. A
+factor can have only one forecast.
 
-A state's *usual chance* is its chance with nothing observed. A forecast multiplies the chance of each
-combination of states by the forecast chance of that factor's state, divided by its usual chance. For
-a factor with no causes, that's like rewriting its row. A state that's forecast at 0 is ruled out. If
-a forecast gives some chance to a state whose usual chance is 0, the answer is "impossible", whatever
-else is given.
+A state's *usual chance* is its chance with nothing observed. A forecast multiplies the chance of
+each combination of states by the forecast chance of that factor's state, divided by its usual
+chance. For a factor with no causes, that's like rewriting its row. A state that's forecast at 0 is
+ruled out. If a forecast gives some chance to a state whose usual chance is 0, the answer is
+"impossible", whatever else is given.
 
 All the words hold at once, in any order. Two lists for one factor leave the states that they share,
 and a list or a single state may narrow a forecast.
@@ -66,14 +66,15 @@ and many pests with 84.6%. Observations shift a forecast's chances too.
 - Its table has an indented row for each combination of its causes' states, in any order. A row has
   a chance for each state, and has to total exactly one, so write a third as `1/3` and not `0.333`.
 - `ask` names the one factor whose chances are wanted.
-- `case` names a sample, and has the words for what's known. Every factor that it leaves out is summed over.
+- `case` names a sample, and has the words for what's known. Every factor that it leaves out is
+  summed over.
 - A line ends with LF or CR LF. Any other carriage return is refused, even in a comment, since an
   editor may show what follows it as a line of its own.
 
 ## Evaluating a program on a phone
 
-A program is plain text. It begins with `croprisk program 2`, and lists the factors and their states.
-Then come the steps, which are done once each, in order, and the outputs:
+A program is plain text. It begins with `croprisk program 2`, and lists the factors and their
+states. Then come the steps, which are done once each, in order, and the outputs:
 
 | Line | Meaning |
 |-|-|
@@ -114,9 +115,9 @@ forecast that leaves a state out or doesn't total exactly one, and a second fore
    forecast at 0 is 0.
 
 Then do the steps once more for the answer, with every forecast's inputs, and still with 0 for any
-state that a single state or a list leaves out. If a factor's two states have a `u` of 30 and 10, and
-the forecast is 1/2 for each, then `m` is 60, and the inputs are 1 and 3. Tell your app's users that
-forecasts for related factors affect each other, so neither need come out as given.
+state that a single state or a list leaves out. If a factor's two states have a `u` of 30 and 10,
+and the forecast is 1/2 for each, then `m` is 60, and the inputs are 1 and 3. Tell your app's users
+that forecasts for related factors affect each other, so neither need come out as given.
 
 A state's chance is its weight divided by the total of the weights. If that total is 0, the
 observations are impossible. Use integers of any size, such as `BigInteger` or `BigInt`, since the
@@ -204,8 +205,9 @@ Answering keeps every step's result, so its memory grows with the square of a ch
 1.4 GB for 20,000 factors.
 
 A list costs no more than a single state. A forecast adds a pass through the steps for each of its
-factor's states, and makes the last pass's numbers longer. The grid of 14 by 14 is answered in 4 s and
-3.2 GB, or with two forecasts in 14 s and 4.3 GB. The chain of 5,000 takes 7 s with 200 forecasts.
+factor's states, and makes the last pass's numbers longer. The grid of 14 by 14 is answered in 4 s
+and 3.2 GB, or with two forecasts in 14 s and 4.3 GB. The chain of 5,000 takes 7 s with 200
+forecasts.
 
 | Network | Steps | Time and memory to compile |
 |-|-:|-|

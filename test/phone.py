@@ -355,7 +355,11 @@ def test_forecast_alone_comes_out_and_no_news_changes_nothing():
         chances = draw_row(len(target.states))
         possible = all(before > 0 or after == 0 for before, after in zip(usual, chances))
         check_answer(target, [as_forecast(target, chances)], chances if possible else None)
-        seen = [word for word in draw_unsure(factors) if word[0] != other.name or ":" not in word[1]]
+        seen = [
+            (name, text)
+            for name, text in draw_unsure(factors)
+            if name != other.name or ":" not in text
+        ]
         all_states = as_list(other, len(other.states))
         as_usual = as_forecast(other, visit_every_world(factors, other, []))
         check_answer(target, [all_states, *seen, as_usual], phone_answer(seen))
