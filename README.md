@@ -20,7 +20,7 @@ can't be read or saved, and 3 if `run` is given impossible observations.
 
 ## Saying what's known
 
-`run` and a network's sample cases take three kinds of word, for any factor, even the one that's
+`run` and a network's sample cases take four kinds of word, for any factor, even the one that's
 asked about:
 
 | Word | Meaning |
@@ -28,6 +28,7 @@ asked about:
 | `rainfall=low` | The factor is in this state. |
 | `rainfall=low,normal` | A **list.** It's in one of these states, and the tables decide among them. |
 | `rainfall=low:60%,normal:0.3,high:1/10` | A **forecast.** The factor has these new chances. |
+| `rainfall=unknown` | The factor wasn't observed. The answer is the same as with this word left out. |
 
 A word names its states in any order, and none of them twice. A forecast names every state, even
 those that it gives 0. Its chances are written as in a table, and have to total exactly one. A
@@ -41,6 +42,14 @@ ruled out. If a forecast gives some chance to a state whose usual chance is 0, t
 
 All the words hold at once, in any order. Two lists for one factor leave the states that they share,
 and a list or a single state may narrow a forecast.
+
+`unknown` lets you copy a visit form as it is. It may be given more than once, and takes nothing
+away from other words, so `pests=many pests=unknown` answers as `pests=many` does. The factor has to
+exist, and `unknown` is spelled just so and stands alone: `pest=unknown`, `pests=Unknown`, `pests=`
+and `pests=few,unknown` are all refused.
+
+**If a factor has a state called `unknown`, the word observes that state,** like any other of its
+states. To say that such a factor wasn't observed, leave its word out.
 
 **Two forecasts for related factors affect each other, so neither need come out as given.** Each is
 divided by its own usual chances, with no regard to the other words. For maize, dry years bring
@@ -63,6 +72,8 @@ and many pests with 84.6%. Observations shift a forecast's chances too.
     case infested: pests=present
 
 - `factor` names a factor, any causes after `given`, and its states. Causes are declared first.
+  Avoid calling a state `unknown`, or an officer who ticks "unknown" on a form will be taken to have
+  observed it. A name such as `unidentified` is safe.
 - Its table has an indented row for each combination of its causes' states, in any order. A row has
   a chance for each state, and has to total exactly one, so write a third as `1/3` and not `0.333`.
 - `ask` names the one factor whose chances are wanted.

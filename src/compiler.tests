@@ -36,7 +36,11 @@ test "in any order, the answers are those found by visiting every world" (seed: 
     some_sightings = sightings.first_items(rng.below(3))
     var mixed = forecasts.map(forecast => forecast.word()) + words[..some_sightings.size]
     rng.shuffle(edit mixed)
-    expect chances(program, mixed.join(" ")) == model.chances(some_sightings, forecasts)
+    expected = model.chances(some_sightings, forecasts)
+    expect chances(program, mixed.join(" ")) == expected
+
+    for word in model.draw_unknowns(edit rng) { mixed.insert(rng.below(mixed.size + 1), word) }
+    expect chances(program, mixed.join(" ")) == expected
   }
 }
 

@@ -3,7 +3,7 @@ import ./factors { Factor, find_factor, have_distinct_names }
 import ./fraction { Fraction }
 import ./lines { Mistake }
 import ./tables { Row, parse_chance }
-import ./wording { are_entries, are_states, gives_chance, is_entry, is_list, say }
+import ./wording { are_entries, are_states, gives_chance, is_entry, is_list, is_unknown, say }
 
 // The factor is in one of these states.
 pub data Observation { factor: Size, states: List<Size> }
@@ -29,13 +29,14 @@ pub spec fn Evidence.is_about(self, factors: [Factor]) -> Bool {
   }
 }
 
-// Reads words such as soil=sandy, soil=loam,clay and pests=few:20%,many:80%.
+// Reads words such as soil=sandy, soil=loam,clay, pests=few:20%,many:80% and pests=unknown.
 pub fn parse_evidence(factors: [Factor], words: [Text]) -> Evidence {
   claim if succeeds { result.is_about(factors) and say(words, factors, result) }
 
-  // Any of a factor's states can be observed, alone or in a list.
+  // Any of a factor's states can be observed, alone or in a list, and any factor can be unknown.
   claim if have_distinct_names(factors) and every word in words {
-    any observation: Observation { is_list(word, factors, observation) }
+    is_unknown(word, factors)
+      or any observation: Observation { is_list(word, factors, observation) }
   } {
     succeeds
   }
@@ -47,6 +48,10 @@ pub fn parse_evidence(factors: [Factor], words: [Text]) -> Evidence {
     (name, some(rest)) = word.cut('=')
       else fail Mistake { message: "expected FACTOR=STATE, but found `{word}`" }
     factor = find_factor(factors, name)
+
+    // This says nothing, unless it's the name of one of the factor's own states.
+    if rest == "unknown" and not factors[factor].states.has("unknown") { continue }
+
     entries = rest.split(',').list()
     if not rest.has(':') {
       evidence.seen.push(Observation { factor, states: find_states(factors[factor], entries) })

@@ -71,3 +71,42 @@ test "a factor can't have a second forecast, even the same one" {
   second = each("soil=clay:1/2,sand:1/2", "soil=sand:1,clay:0")
   expect mistake_in("soil=clay:1/2,sand:1/2 rain=low {second}") == "soil already has a forecast"
 }
+
+test "an unknown factor adds nothing to the other words, and takes nothing away" {
+  others = each("", "rain=low", "rain=low,high soil=clay", "rain=low:1/2,normal:1/2,high:0")
+  unknown = each("rain=unknown", "soil=unknown", "rain=unknown soil=unknown rain=unknown")
+  expect read("{unknown} {others}") == read(others)
+  expect read("{others} {unknown}") == read(others)
+}
+
+test "unknown needs a factor that exists, is spelled just so, and stands alone" {
+  (word, message) = each(
+    ("rian=unknown", "no factor called `rian` has been declared"),
+    ("=unknown", "no factor called `` has been declared"),
+    ("unknown", "expected FACTOR=STATE, but found `unknown`"),
+    ("soil=Unknown", "soil has no state `Unknown`, only: clay sand"),
+    ("soil=unknow", "soil has no state `unknow`, only: clay sand"),
+    ("soil=unknowns", "soil has no state `unknowns`, only: clay sand"),
+    ("soil=clay=unknown", "soil has no state `clay=unknown`, only: clay sand"),
+    ("soil=unknown,", "soil has no state `unknown`, only: clay sand"),
+    ("soil=clay,unknown", "soil has no state `unknown`, only: clay sand"),
+    ("soil=unknown,unknown", "soil has no state `unknown`, only: clay sand"),
+    ("soil=unknown:1", "soil has no state `unknown`, only: clay sand"),
+    ("soil=clay:1,sand:0,unknown:0", "soil has no state `unknown`, only: clay sand"),
+  )
+  expect mistake_in(word) == message
+}
+
+test "an unknown factor hides no mistake in a later word" {
+  expect mistake_in("soil=unknown soil=loam") == "soil has no state `loam`, only: clay sand"
+  expect mistake_in("soil=clay:1,sand:0 soil=unknown soil=clay:1,sand:0")
+    == "soil already has a forecast"
+}
+
+test "a state that's called unknown is observed like any other" {
+  factors = field() + [parse_factor([], "seed", "local unknown")]
+  expect parse_evidence(factors, ["soil=unknown", "seed=unknown", "seed=unknown,local"])
+    == Evidence {
+      seen: [Observation { factor: 2, states: [1] }, Observation { factor: 2, states: [1, 0] }],
+    }
+}

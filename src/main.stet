@@ -15,8 +15,8 @@ import ./report
 type Command =
   // compile a network, report its size and answer its sample cases
   | compile(network: cli.File, CompileOptions)
-  // answer from a compiled program, given words such as soil=sandy, soil=loam,clay or
-  // pests=few:20%,many:80%
+  // answer from a compiled program, given words such as soil=sandy, soil=loam,clay,
+  // pests=few:20%,many:80% or pests=unknown
   | run(program: cli.File, observations: List<Text>)
 
 data CompileOptions {

@@ -298,6 +298,101 @@ test "run refuses a forecast that leaves a state out, and a second forecast" wit
   })
 }
 
+test "a factor that's unknown is answered as if its word were left out" with scenarios {
+  expect_maize("rainfall=low soil=sandy pests=unknown", [
+    "yield=poor   66.0%  33/50",
+    "yield=fair   26.5%  2123/8000",
+    "yield=good    7.5%  597/8000",
+  ])
+}
+
+test "a blank form has the usual chances, and its words in its heading" with scenarios {
+  expect_maize(
+    "rainfall=unknown soil=unknown moisture=unknown pests=unknown leaves=unknown yield=unknown",
+    usual_maize,
+  )
+}
+
+test "a form may have some factors observed, and the rest unknown" with scenarios {
+  expect_maize(
+    "rainfall=normal soil=unknown moisture=unknown pests=unknown leaves=chewed yield=unknown",
+    [
+      "yield=poor   36.2%  208/575",
+      "yield=fair   37.4%  20633/55200",
+      "yield=good   26.4%  14599/55200",
+    ],
+  )
+}
+
+test "unknown leaves an observation standing, in either order" with scenarios {
+  expect_maize(each("pests=many pests=unknown", "pests=unknown pests=unknown pests=many"), [
+    "yield=poor   58.0%  3363/5800",
+    "yield=fair   31.2%  43369/139200",
+    "yield=good   10.9%  15119/139200",
+  ])
+}
+
+test "unknown leaves a list standing" with scenarios {
+  expect_maize("rainfall=low,normal rainfall=unknown soil=unknown", [
+    "yield=poor   34.8%  139/400",
+    "yield=fair   31.5%  121027/384000",
+    "yield=good   33.7%  129533/384000",
+  ])
+}
+
+test "unknown leaves a forecast standing" with scenarios {
+  forecast = "rainfall=low:60%,normal:30%,high:10%"
+  expect_maize("rainfall=unknown {forecast} leaves=chewed rainfall=unknown", [
+    "yield=poor   59.8%  106211/177600",
+    "yield=fair   27.4%  974041/3552000",
+    "yield=good   12.8%  453739/3552000",
+  ])
+}
+
+test "unknown leaves impossible observations impossible" with scenarios {
+  expect_maize("rainfall=low moisture=waterlogged moisture=unknown", [impossible])
+}
+
+test "run refuses an unknown that's misspelled, or isn't alone" with scenarios {
+  (words, message) = each(
+    ("rainfall=low pest=unknown", "no factor called `pest` has been declared"),
+    ("pests=Unknown", "pests has no state `Unknown`, only: few many"),
+    ("pests=", "pests has no state ``, only: few many"),
+    ("pests=few,unknown", "pests has no state `unknown`, only: few many"),
+    ("pests=few:1/2,many:1/4,unknown:1/4", "pests has no state `unknown`, only: few many"),
+  )
+  with_tool(() => {
+    write_file("maize", maize)
+    expect run_command("compile maize -o phone").exit_code == 0
+    expect run_command("run phone {words}") == complaint(2, message)
+  })
+}
+
+test "a sample case's misspelled factor refuses the network, even if it's unknown" with scenarios {
+  network = """
+    factor pests: few many
+      3/4 1/4
+    ask pests
+    case not checked: pests=unknown
+    case misspelled: pest=unknown
+    """
+  with_tool(() => {
+    write_file("farm", network)
+    expect run_command("compile farm")
+      == complaint(1, "farm:5: no factor called `pest` has been declared")
+  })
+}
+
+test "a state that's called unknown is still observed, in a case and by run" with scenarios {
+  with_tool(() => {
+    write_file("farm", farm.replace("present", "unknown"))
+    expect run_command("compile farm -o phone")
+      == CommandResult { stdout: farm_report.replace("present", "unknown") }
+    expect run_command("run phone pests=unknown yield=unknown")
+      == CommandResult { stdout: "yield=poor   70.0%  7/10\nyield=good   30.0%  3/10\n" }
+  })
+}
+
 const locusts = """
   factor pests: absent present locusts
     3/4 1/4 0

@@ -107,6 +107,11 @@ pub fn Model.draw_forecasts(self, edit rng: Rng) -> List<Forecast> {
   })
 }
 
+// Words that say a variable wasn't observed. They may name the target, or one variable twice.
+pub fn Model.draw_unknowns(self, edit rng: Rng) -> List<Text> {
+  List.filled_by(1 + rng.below(@variables.size + 1), _ => "v{rng.below(@variables.size)}=unknown")
+}
+
 fn shuffled(edit rng: Rng, count: Size) -> List<Int> {
   var numbers = List.filled_by(count, number => Int(number))
   rng.shuffle(edit numbers)

@@ -1,4 +1,4 @@
-// What a list's or a forecast's word says, for claims to use.
+// What an officer's words say, for claims to use.
 import ./evidence { Evidence, Observation }
 import ./factors { Factor, have_distinct_names }
 import ./fraction { Fraction }
@@ -9,7 +9,8 @@ import ./tables { Row }
 // The evidence has all that the words say, and nothing else. Their order plays no part.
 pub spec fn say(words: [Text], factors: [Factor], evidence: Evidence) -> Bool {
   (every word in words {
-    (any observation in evidence.seen { is_list(word, factors, observation) })
+    is_unknown(word, factors)
+      or (any observation in evidence.seen { is_list(word, factors, observation) })
       or any factor, forecast in evidence.forecasts { is_forecast(word, factors, factor, forecast) }
   })
     and (every observation in evidence.seen {
@@ -18,6 +19,13 @@ pub spec fn say(words: [Text], factors: [Factor], evidence: Evidence) -> Bool {
     and every factor, forecast in evidence.forecasts {
       any word in words { is_forecast(word, factors, factor, forecast) }
     }
+}
+
+// The word is a factor's name, `=` and `unknown`, which isn't one of that factor's states.
+pub spec fn is_unknown(word: [u8], factors: [Factor]) -> Bool {
+  any own in factors {
+    word == own.name + "=unknown" and every state in own.states { state != "unknown" }
+  }
 }
 
 // The word is the factor's name, `=`, and the names of the states, with commas between them.
