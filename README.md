@@ -110,6 +110,11 @@ So a copy with an added comment, or with its line ends converted, is refused too
 catches accidents and not forgery, since anyone who edits a program can work out its new checksum.
 It catches any one changed byte, and misses about one in four billion copies with wider damage.
 
+**Drop a word `FACTOR=unknown` first,** if its factor is listed and has no state called `unknown`.
+It changes no input, so it needs no new program, and that factor's other words still hold. If the
+factor does have such a state, keep the word, which observes it. Drop nothing else, such as
+`pest=unknown`, `pests=Unknown` or `pests=few,unknown`.
+
 **Refuse an observation whose factor or state isn't listed,** byte for byte. The inputs would take a
 misspelled factor as unobserved, and a misspelled state as impossible. Also refuse a word that names
 a state twice or gives only some of its states a chance, a chance that a table wouldn't accept, a

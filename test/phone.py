@@ -96,10 +96,12 @@ def read_words(factors, seen):
     """Returns a (factor, states) pair for each list, and each forecast's chances by its factor."""
     lists, forecasts = [], {}
     for factor, text in seen:
+        if text == "unknown" and factor in factors and "unknown" not in factors[factor]:
+            continue
         entries = [entry.partition(":") for entry in text.split(",")]
         states = {state for state, _, _ in entries}
         if len(states) < len(entries) or not states <= set(factors.get(factor, [])):
-            raise RefusedWord(f"{factor}={text} has a state that's unknown or named twice")
+            raise RefusedWord(f"{factor}={text} has a state that's undeclared or named twice")
         if ":" not in text:
             lists.append((factor, states))
             continue
@@ -219,7 +221,10 @@ def every_world(factors):
 def visit_every_world(factors, target, seen):
     worlds = list(every_world(factors))
     multipliers = []
+    unobserved = [(factor.name, "unknown") for factor in factors if "unknown" not in factor.states]
     for name, text in seen:
+        if (name, text) in unobserved:
+            continue
         by_state = {}
         for state, _, written in (entry.partition(":") for entry in text.split(",")):
             if not written:
@@ -246,10 +251,10 @@ def draw_row(state_count):
     return [Fraction(high - low, total) for low, high in zip([0, *cuts], [*cuts, total])]
 
 
-def draw_network():
+def draw_network(names=NAMES):
     factors = []
-    for name in random.sample(NAMES, random.randint(1, 5)):
-        states = random.sample(NAMES, random.randint(1, 4))
+    for name in random.sample(names, random.randint(1, 5)):
+        states = random.sample(names, random.randint(1, 4))
         causes = random.sample(factors, random.randint(0, min(3, len(factors))))
         labels = list(itertools.product(*(cause.states for cause in causes)))
         random.shuffle(labels)
@@ -282,7 +287,7 @@ def draw_unsure(factors):
     return random.sample(seen, len(seen))
 
 
-def draw_unknown(factors):
+def draw_undeclared(factors):
     """Any observation that the network doesn't have, such as one factor in another's state."""
     known = [(factor.name, state) for factor in factors for state in factor.states]
     name = random.choice([random.choice(factors).name, random.choice(NAMES)])
@@ -312,7 +317,7 @@ def test_drawn_networks_match_every_world():
         cases = [[]] + [draw_seen(factors) for _ in range(4)]
         reports = compile_network(factors, target, cases).stdout.split("\n\n")[1:]
         assert len(reports) == len(cases), reports
-        check_refused(draw_seen(factors) + [draw_unknown(factors)])
+        check_refused(draw_seen(factors) + [draw_undeclared(factors)])
         for seen, report in zip(cases, reports):
             chances = visit_every_world(factors, target, seen)
             check_answer(target, seen, chances)
@@ -365,6 +370,33 @@ def test_forecast_alone_comes_out_and_no_news_changes_nothing():
         check_answer(target, [all_states, *seen, as_usual], phone_answer(seen))
 
 
+def test_drawn_unknowns_match_every_world():
+    """With so few names, a factor or a state is often called unknown too."""
+    met = Counter()
+    for _ in range(60):
+        factors = draw_network(["unknown", "Unknown", *NAMES[:5]])
+        target = random.choice(factors)
+        cases = []
+        for others in ([], draw_seen(factors), draw_unsure(factors)):
+            ticked = random.choices(factors, k=random.randint(1, 3))
+            seen = others + [(factor.name, "unknown") for factor in ticked]
+            cases.append(random.sample(seen, len(seen)))
+        reports = compile_network(factors, target, cases).stdout.split("\n\n")[1:]
+        assert len(reports) == len(cases), reports
+        for seen, report in zip(cases, reports):
+            chances = visit_every_world(factors, target, seen)
+            check_answer(target, seen, chances)
+            heading, *lines = report.splitlines()
+            assert heading == " ".join(["Case sample:", *words(seen)]), heading
+            check_printed(lines, target, chances)
+            left_out = [(name, text) for name, text in seen if text != "unknown"]
+            if chances != visit_every_world(factors, target, left_out):
+                met["observes a state"] += 1
+            else:
+                met["says nothing" if chances else "stays impossible"] += 1
+    assert len(met) == 3 and min(met.values()) >= 20, met
+
+
 def test_malformed_list_or_forecast_is_refused():
     factors = yes_or_no_network([[], [0]])
     compile_network(factors, factors[1])
@@ -387,6 +419,9 @@ def test_misspelled_observation_is_refused():
     compile_network(factors, factors[1])
     check_refused([("F0", "yes")])
     check_refused([("f0", "Yes")])
+    check_refused([("F0", "unknown")])
+    for text in ["Unknown", "", "unknown,", "no,unknown", "unknown:1", "no:.5,yes:.5,unknown:0"]:
+        check_refused([("f0", text)])
 
 
 def test_damaged_copy_is_refused():
@@ -469,6 +504,7 @@ def test_any_shape_with_a_small_program_compiles_in_time():
 test_drawn_networks_match_every_world()
 test_drawn_lists_and_forecasts_match_every_world()
 test_forecast_alone_comes_out_and_no_news_changes_nothing()
+test_drawn_unknowns_match_every_world()
 test_malformed_list_or_forecast_is_refused()
 test_small_grid_matches_every_world()
 test_misspelled_observation_is_refused()
