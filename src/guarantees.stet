@@ -7,6 +7,7 @@ part proofs/guarantees
 import ./certainty
 import ./compiler { compile }
 import ./evidence { Evidence, Observation, exactly, parse_evidence }
+import ./factors { Factor, have_distinct_names }
 import ./forecasting { are_alike }
 import ./inputs { Inputs, Weighting, state_weight }
 import ./listing
@@ -21,7 +22,7 @@ import ./scaling { full_scale, stand_for, sum_of_worlds, table_weight, weight, w
 import ./shifting
 import ./sums
 import ./tables { Row, Table }
-import ./wording { includes }
+import ./wording { includes, is_unknown }
 
 // Each chance is exactly P(state and observations) / P(observations), in any elimination order. P
 // is the chance that the tables give, once any forecasts have shifted it.
@@ -303,6 +304,65 @@ pub proof fn order_of_words_changes_nothing(
     wording.more_words_say_more(reordered, words, network.factors, b, a)
     same_readings_are_alike(network, a, b)
     alike_answer_alike(network, order, a, b)
+  }
+}
+
+// Saying that a factor wasn't observed gives the answer that leaving that word out gives.
+pub proof fn unknown_changes_nothing(
+  network: Network,
+  order: [Size],
+  words: [Text],
+  at: Size,
+  others: [Text],
+) {
+  require network.is_elimination_order(order)
+  require at < words.size, is_unknown(words[at], network.factors)
+  require others == words[..at] + words[at + 1..]
+  claim if compile(network, order) returns program
+      and parse_evidence(network.factors, words) returns a
+      and parse_evidence(network.factors, others) returns b
+      and program.answer(a) returns one
+      and program.answer(b) returns other {
+    are_same(one, other)
+  }
+
+  if parse_evidence(network.factors, words) returns a
+      and parse_evidence(network.factors, others) returns b {
+    wording.more_words_say_more(words, others, network.factors, a, b)
+    wording.more_words_say_more(others, words, network.factors, b, a)
+    same_readings_are_alike(network, a, b)
+    alike_answer_alike(network, order, a, b)
+  }
+}
+
+// No word is accepted with a misspelled factor or state. Only a lone `unknown` needn't be a state.
+pub proof fn misspelling_is_refused(factors: [Factor], words: [Text], word: Text) {
+  require words.has(word)
+  claim if parse_evidence(factors, words) returns _ {
+    word.bytes.cut('=') is (name, some(rest)) and any own in factors {
+      own.name == name
+        and (rest == "unknown" or every entry in rest.parts(',') {
+          any state in own.states { state == entry.cut(':').0 }
+        })
+    }
+  }
+}
+
+// A word that names one of a factor's states is never taken as unobserved, whatever that state's
+// name is.
+pub proof fn observation_is_never_dropped(
+  factors: [Factor],
+  words: [Text],
+  factor: Size,
+  state: Size,
+) {
+  require have_distinct_names(factors), factor < factors.size, state < factors[factor].states.size
+  require any word in words {
+    word == factors[factor].name + "=" + factors[factor].states[state]
+  }
+
+  claim if parse_evidence(factors, words) returns evidence {
+    evidence.seen.has(exactly(factor, state))
   }
 }
 

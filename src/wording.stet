@@ -94,8 +94,26 @@ pub proof fn more_words_say_more(
   b: Evidence,
 ) {
   require have_distinct_names(factors), say(few, factors, a), say(many, factors, b)
-  require every word in few { many.has(word) }
+  require every word in few { many.has(word) or is_unknown(word, factors) }
   claim includes(b, a)
+
+  prove every word in few {
+    if is_unknown(word, factors) {
+      (every one in a.seen { not is_list(word, factors, one) })
+        and every factor, one in a.forecasts { not is_forecast(word, factors, factor, one) }
+    }
+  } by {
+    unknown_has_no_other_reading(word, factors)
+  }
+
+  prove every word in few {
+    if is_unknown(word, factors) {
+      (every one in b.seen { not is_list(word, factors, one) })
+        and every factor, one in b.forecasts { not is_forecast(word, factors, factor, one) }
+    }
+  } by {
+    unknown_has_no_other_reading(word, factors)
+  }
 
   prove every word in few {
     every one in a.seen {
@@ -119,6 +137,12 @@ pub proof fn more_words_say_more(
     prove factor == which
     entries_have_one_reading((word.cut('=').1 else []).parts(','), factors[factor], one, other)
   }
+}
+
+proof fn unknown_has_no_other_reading(word: [u8], factors: [Factor]) {
+  require have_distinct_names(factors), is_unknown(word, factors)
+  claim every one: Observation { not is_list(word, factors, one) }
+  claim word.cut('=').1 is some(rest) and not rest.has(':')
 }
 
 proof fn list_has_one_reading(word: [u8], factors: [Factor], a: Observation, b: Observation) {
