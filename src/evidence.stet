@@ -1,4 +1,6 @@
 // What an officer knows about a field, and the words that say it.
+part proofs/evidence
+
 import ./factors { Factor, find_factor, have_distinct_names }
 import ./fraction { Fraction }
 import ./lines { Mistake }
@@ -41,9 +43,13 @@ pub fn parse_evidence(factors: [Factor], words: [Text]) -> Evidence {
     succeeds
   }
 
+  // Each word is accepted or refused by itself, unless it's a second forecast.
+  claim if have_distinct_names(factors) { succeeds == are_accepted(words, factors) }
+
   var evidence = Evidence {}
   for at, word in words {
     invariant evidence.is_about(factors) and say(words[..at], factors, evidence)
+    invariant if have_distinct_names(factors) { are_accepted(words[..at], factors) }
 
     (name, some(rest)) = word.cut('=')
       else fail Mistake { message: "expected FACTOR=STATE, but found `{word}`" }

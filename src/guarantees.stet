@@ -6,7 +6,7 @@ part proofs/guarantees
 
 import ./certainty
 import ./compiler { compile }
-import ./evidence { Evidence, Observation, exactly, parse_evidence }
+import ./evidence { Evidence, Observation, exactly, parse_evidence, unknown_is_no_obstacle }
 import ./factors { Factor, have_distinct_names }
 import ./forecasting { are_alike }
 import ./inputs { Inputs, Weighting, state_weight }
@@ -318,6 +318,16 @@ pub proof fn unknown_changes_nothing(
   require network.is_elimination_order(order)
   require at < words.size, is_unknown(words[at], network.factors)
   require others == words[..at] + words[at + 1..]
+
+  // The words are accepted both with it and without it, or neither way.
+  claim if parse_evidence(network.factors, words) returns _ {
+    not parse_evidence(network.factors, others) fails
+  }
+
+  claim if parse_evidence(network.factors, others) returns _ {
+    not parse_evidence(network.factors, words) fails
+  }
+
   claim if compile(network, order) returns program
       and parse_evidence(network.factors, words) returns a
       and parse_evidence(network.factors, others) returns b
@@ -326,6 +336,7 @@ pub proof fn unknown_changes_nothing(
     are_same(one, other)
   }
 
+  unknown_is_no_obstacle(words, at, others, network.factors)
   if parse_evidence(network.factors, words) returns a
       and parse_evidence(network.factors, others) returns b {
     wording.more_words_say_more(words, others, network.factors, a, b)
