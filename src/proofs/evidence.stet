@@ -32,13 +32,4 @@ spec fn forecast_one_factor(a: [u8], b: [u8]) -> Bool {
 pub proof fn unknown_is_no_obstacle(words: [Text], at: Size, others: [Text], factors: [Factor]) {
   require at < words.size, is_unknown(words[at], factors), others == words[..at] + words[at + 1..]
   claim are_accepted(words, factors) == are_accepted(others, factors)
-
-  prove words[at].cut('=').1 is some(rest) and not rest.has(':')
-  prove every place, word in others {
-    word == words[if place < at { place } else { place + 1 }]
-  }
-
-  prove every place, word in words {
-    place == at or word == others[if place < at { place } else { place - 1 }]
-  }
 }
