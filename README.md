@@ -158,6 +158,8 @@ src/guarantees.stet has the main claims.
 - A forecast that's given alone, and isn't impossible, leaves its factor with exactly the forecast's
   chances.
 - Listing all of a factor's states, or forecasting its usual chances, changes no answer.
+- Leaving out a word `FACTOR=unknown` changes neither whether the words are accepted nor their
+  answer, if that factor exists and has no state called `unknown`.
 
 **The saved text** is exactly what src/layout.stet spells out, which is the format above. The reader
 that `run` uses never refuses it, and gets the same program back, so it gives those same answers.
@@ -174,7 +176,10 @@ one byte changed or is cut short anywhere.
 - A word is taken as an observation or a list exactly when it's a factor's name, `=` and one or more
   of its states, with commas between them and none twice.
 - A forecast that's accepted names every state of its factor and no other. Its chances are exactly
-  the ones that are written, and total one. No word is left out of an answer.
+  the ones that are written, and total one. A second forecast for a factor is refused.
+- A word with a misspelled factor or state is refused. No word is left out of an answer but
+  `FACTOR=unknown`, and a word that names one of its factor's states always observes it, even if
+  that state is called `unknown`.
 - Every network that's accepted compiles, given enough memory and stack. Choosing the order,
   compiling and answering all come to an end. None of them panics, and nor does reading either kind
   of file or writing a program, apart from the check on reduced fractions below.
@@ -183,8 +188,7 @@ one byte changed or is cut short anywhere.
 
 - That a valid network file is accepted, and that its headings, row labels, `ask` and cases are
   matched to the right factors and states. The proofs about answers start from the tables as read.
-- That a valid forecast is accepted, and that a second one for a factor, or one that names a state
-  twice, is refused.
+- That a valid forecast is accepted, and that one that names a state twice is refused.
 - That `run` refuses an older program or a malformed one, and what each refusal says.
 - The command line, saving the file whole, and all that's printed, including the percentages and
   that fractions are in lowest terms.
@@ -196,8 +200,8 @@ one byte changed or is cut short anywhere.
 
 Random networks, written in decimals, percentages and fractions, are compared with a model that
 visits every combination. test/phone.py checks saved programs with a separate evaluator and model,
-on factors of one to four states, chances of zero and impossible observations. Both draw lists and
-forecasts too.
+on factors of one to four states, chances of zero and impossible observations. Both draw lists,
+forecasts and unknown factors too.
 
 **Checked on every run:** reducing a fraction leaves no remainder, since the library's greatest
 common divisor isn't proved. A chance that's shown as a percentage is at most one.
