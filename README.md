@@ -145,49 +145,59 @@ src/meaning.stet defines an answer: multiply the tables' fractions for each comb
 multiply by what each forecast makes of it, and add up those that the observations and lists allow.
 src/guarantees.stet has the main claims.
 
+The proofs about answers start from the tables and the words as they were read. Picking those out of
+a network file or a command line is only tested, and so is printing the answer.
+
 **Answers,** for every network and any observations, lists and forecasts:
 
 - Each chance equals the one in that definition, whatever order the factors were eliminated in.
   Working in whole numbers rounds nothing, and an answer's chances total one.
-- An unobserved factor is summed over: the chance of making some observations is the sum, over that
-  factor's states, of the chance of making them with the factor in that state.
-- The answer is "impossible" exactly when a forecast gives some chance to a state whose usual chance
-  is 0, or no combination of states both matches the observations and lists, and has some chance in
-  every table and forecast. With no words, it's never "impossible".
-- Words that are accepted in two orders give the same answer in both.
+- A factor that wasn't observed is summed over all of its states, and never assumed absent.
+- The answer is "impossible" in just two cases. Either a forecast gives some chance to a state whose
+  usual chance is 0, or every combination of states is ruled out by a word or by a 0 in a table.
+  With no words, it's never "impossible".
+- Putting the same words in another order never gives a different answer.
 - A forecast that's given alone, and isn't impossible, leaves its factor with exactly the forecast's
   chances.
 - Listing all of a factor's states, or forecasting its usual chances, changes no answer.
-- Leaving out a word `FACTOR=unknown` changes neither whether the words are accepted nor their
-  answer, if that factor exists and has no state called `unknown`.
 
-**The saved text** is exactly what src/layout.stet spells out, which is the format above. The reader
-that `run` uses never refuses it, and gets the same program back, so it gives those same answers.
-That reader accepts only a file that ends with its own checksum, and never a saved text that has any
-one byte changed or is cut short anywhere.
+**Words:**
 
-**Networks:**
-
-- A network that's accepted has a row for every combination of each factor's causes, and each row
-  has one chance for each state. A row of fractions is accepted exactly when it totals one.
-- A network that's accepted has no carriage return without an LF right after it.
-- A decimal, a percentage or a fraction is read as exactly the number that's written, with any
-  number of digits, and no other word is read as a chance.
 - A word is taken as an observation or a list exactly when it's a factor's name, `=` and one or more
   of its states, with commas between them and none twice.
 - A forecast that's accepted names every state of its factor and no other. Its chances are exactly
   the ones that are written, and total one. A second forecast for a factor is refused.
-- A word with a misspelled factor or state is refused. No word is left out of an answer but
-  `FACTOR=unknown`, and a word that names one of its factor's states always observes it, even if
-  that state is called `unknown`.
-- Every network that's accepted compiles, given enough memory and stack. Choosing the order,
-  compiling and answering all come to an end. None of them panics, and nor does reading either kind
-  of file or writing a program, apart from the check on reduced fractions below.
+- A word with a misspelled factor or state is refused.
+- `FACTOR=unknown` is the same as leaving that word out, if the factor exists and has no state
+  called `unknown`. If it has such a state, the word observes it. No other word is ever dropped.
+
+**Saved programs:**
+
+- A program's text is exactly in the format above, which src/layout.stet spells out.
+- The reader that `run` uses always accepts that text, and gets the same program back, so it gives
+  the same answers.
+- That reader refuses the text if any one byte is changed, or if it's cut short anywhere. It accepts
+  no file that doesn't end with its own checksum.
+
+**Networks:**
+
+- A network that's accepted has a row for every combination of each factor's causes. Each row has
+  one chance for each state.
+- A row's total is accepted if it's exactly one, and refused otherwise. No row is adjusted to fit.
+- A network that's accepted has no carriage return without an LF right after it.
+- A decimal, a percentage or a fraction is read as exactly the number that's written, with any
+  number of digits, and no other word is read as a chance.
+
+**No crashes,** given enough memory and stack, and apart from the checks on every run below:
+
+- Every network that's accepted compiles. Choosing the order, compiling and answering all come to an
+  end, though they may take a long time (see "Size").
+- None of those crashes, and nor does reading either kind of file or writing a program's text.
 
 **Only tested:**
 
-- That a valid network file is accepted, and that its headings, row labels, `ask` and cases are
-  matched to the right factors and states. The proofs about answers start from the tables as read.
+- That a valid network file is accepted, that its headings, row labels and `ask` are matched to the
+  right factors and states, and that every case is answered with all of its words.
 - That a valid forecast is accepted, and that one that names a state twice is refused.
 - That `run` refuses an older program or a malformed one, and what each refusal says.
 - The command line, saving the file whole, and all that's printed, including the percentages and
