@@ -50,3 +50,69 @@ These are gaps that README.md or NOTES.md already names, and that could hurt a u
 
 Also seen, and already settled by the owner: a table of 4,350 rows of counts made a program of 292 MB
 with no warning, and text after U+2028 in a comment stays part of the comment.
+
+## 2027-01-09, at 18984f0
+
+A second look, where the review above didn't go. **One bug found,** and no wrong answer.
+
+### Bug: a model that repeats each week compiles to 1.3 GB, where 9 MB would do
+
+**Input.** Nine yes-or-no factors a week, each caused by its own state the week before, and by at
+most two others in the same week. For 26 weeks, that's 234 factors, and no table has over 8 rows.
+Save this as weeks.py, and run `python3 weeks.py 26 > weeks.network` and then
+`croprisk compile weeks.network`.
+
+    import itertools, sys
+    same_week = dict(a="", b="a", c="ab", d="cb", e="d", f="dc", g="c", h="c", i="d")
+    weeks = range(int(sys.argv[1]))
+    for week in weeks:
+        for name, others in same_week.items():
+            causes = [f"{other}{week}" for other in others] + [f"{name}{week - 1}"] * (week > 0)
+            print(f"factor {name}{week}", *(["given", *causes] if causes else []), ": no yes")
+            for at, label in enumerate(itertools.product(["no", "yes"], repeat=len(causes))):
+                print(" ", *label, f": {90 - 11 * at}% {10 + 11 * at}%")
+    print(f"ask i{weeks[-1]}\ncase none:")
+
+A second input is one yes-or-no factor a month, caused by the month before and by the same month a
+year before, with the last month asked about.
+
+**The right answer** is a program of megabytes, in about a second. SPEC.md asks for "a carefully
+chosen order" and a program that a phone can evaluate, and simply eliminating the factors in the
+order that the file declares them gives one. I measured that with a scratch copy of the tool, changed
+only to use that order. For 26 weeks, both gave the same answer.
+
+**What the program did:**
+
+| Network | As committed | In the file's order |
+|-|-|-|
+| 26 weeks | 39,543,046 steps, **1.3 GB**, in 30 s and 6 GB of memory | 346,150 steps, 9.3 MB, in 0.1 s |
+| 40 weeks | **No program.** Stopped after 89 s, at 17 GB of memory | 541,226 steps, 15 MB, in 0.2 s |
+| 144 months | 73,686,275 steps, **2.3 GB**, in 62 s and 8 GB of memory | 1,537,443 steps, 44 MB, in 0.9 s |
+| 180 months | **No program.** Stopped after 114 s, at 18 GB of memory | 1,980,171 steps, 58 MB, in 1.0 s |
+
+It does warn that the program may be too large for a phone, and README.md says that the order "may
+not be the best there is". I count it all the same. The weekly program is over 100 times larger than
+with no choice of order at all, and needn't get a warning. The agronomist can't set the
+order, and declaring the model factor by factor, and not week by week, gave as many steps.
+
+I searched for these, and the weekly model is the worst of 125 drawn ones, with 8 to 10 factors a
+week. But the chosen order's tables had more entries than the file order's in all 125: five times as
+many at the median, and over ten times in 20. A hand-written model with five factors a week was
+fine, and so were separate chains with one shared sign.
+
+### Also tried, and nothing found
+
+- **Editing slips.** 8,000 copies of maize, with lines or words dropped, doubled, moved, joined or
+  indented, and with stray marks and odd spaces, against a new reader and model. Both refused the
+  same 6,103. For the rest, every answer matched, and the size line matched the saved file.
+- **Malformed programs with a right checksum.** Of 4,000, each was refused or answered, with no crash.
+- **Percentages.** Every tenth and every tie from 0 to 100%, and 10^-40 to each side. The report of
+  1.7 MB, with names outside ASCII, was the same on standard error as on standard output.
+- **The command line and saving.** Misplaced `--` and options, and empty, joined or non-UTF-8 words.
+  Saving to a hard link to the network, a dangling or looping link, a named pipe, a folder and a name
+  of 255 bytes. A full or closed standard output gives exit code 2. A save that hit the file size
+  limit left the old program whole, and a replaced file keeps its permissions.
+- **Size.** 100,000 cases with forecasts, a forecast for each of 52 weeks, one over 1,450 wards that
+  depend on 47 counties, and a table of 8,000 rows beside a chain of 5,000 each took under 2 s.
+
+The two questions for the owner in the review above are still open.
