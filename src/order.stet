@@ -21,9 +21,26 @@ pub fn choose(network: Network) -> Plan {
   claim terminates
   claim network.is_elimination_order(result.order)
 
+  // The plan's count is that of its own order, and the declared order's is never lower.
+  claim identical(result.entries, graph_of(network).entries(result.order))
+  claim not (graph_of(network).entries(declared_order(network.factors.size, network.target))
+    < result.entries)
+
+  best_plan(graph_of(network), network.target)
+}
+
+fn declared_order(count: Size, target: Size) -> List<Size> {
+  proved require target < count
+  claim lists_all_but(result, count, target) and result.is_sorted()
+
+  var order = List.filled_by(count, factor => Size(factor))
+  _ = order.remove(target)
+  order
+}
+
+fn graph_of(network: Network) -> Graph {
   state_counts: List<Size> = network.factors.map(factor => factor.states.size)
-  causes = network.tables.map(own => varying(own.causes, network.factors))
-  best_plan(Graph.of(state_counts, causes), network.target)
+  Graph.of(state_counts, network.tables.map(own => varying(own.causes, network.factors)))
 }
 
 fn varying(causes: [Size], factors: [Factor]) -> List<Size> {
@@ -50,8 +67,7 @@ fn follow(rule: Rule, start: Graph, target: Size) -> Plan {
   count = start.state_counts.size
   var graph = copy start, order = List<Size>()
   var costs = List.filled_by(count, factor => graph.cost(rule, factor))
-  var remaining = List.filled_by(count, factor => Size(factor))
-  _ = remaining.remove(target)
+  var remaining = declared_order(count, target)
   while remaining.find_min_by(factor => costs[factor]) is some(cheapest) {
     invariant lists_all_but(order + remaining, count, target)
     invariant graph.state_counts.size == count and costs.size == count
@@ -61,7 +77,7 @@ fn follow(rule: Rule, start: Graph, target: Size) -> Plan {
     for changed in graph.eliminate(factor) { costs[changed] = graph.cost(rule, changed) }
   }
 
-  Plan { rule, order, entries: workload.count_entries(start.state_counts, start.causes, order) }
+  Plan { rule, order, entries: start.entries(order) }
 }
 
 // Two factors are neighbors if they're in some table together.
@@ -98,6 +114,12 @@ fn Graph.of(state_counts: [Size], causes: [List<Size>]) -> Graph {
   }
 
   graph
+}
+
+fn Graph.entries(self, order: [Size]) -> F64 {
+  proved require @has_all(order)
+
+  workload.count_entries(@state_counts, @causes, order)
 }
 
 fn Graph.link(edit self, a: Size, b: Size) {

@@ -70,6 +70,42 @@ test "each choice is the cheapest when the costs are worked out afresh" (seed: u
   }
 }
 
+const week_count = 26
+
+// Each factor is caused by itself the week before, and by its `same_week` causes in its own week.
+// `position` says where a week's factor is declared.
+fn season(same_week: [List<Size>], position: fn(Size, Size) -> Size) -> Graph {
+  var causes = List.filled(week_count * same_week.size, List<Size>())
+  for week in 0..week_count {
+    for factor, others in same_week {
+      edit own = causes[position(week, factor)]
+      for other in others { own.push(position(week, other)) }
+      if week > 0 { own.push(position(week - 1, factor)) }
+    }
+  }
+
+  shaped(causes.size, _ => 2, at => causes[at])
+}
+
+test "however a season is declared, its order is about as good as week by week" (seed: u64) {
+  var rng = random.new(seed)
+  per_week = 8 + rng.below(3)
+  same_week = List.filled_by(per_week, factor => {
+    var causes = List.filled_by(factor, cause => Size(cause))
+    rng.shuffle(edit causes)
+    causes.truncate(1 + rng.below(2))
+    causes
+  })
+
+  by_week = season(same_week, (week, factor) => week * per_week + factor)
+  by_factor = season(same_week, (week, factor) => factor * week_count + week)
+  (asked_week, asked_factor) = (rng.below(week_count), rng.below(per_week))
+  target = asked_week * per_week + asked_factor
+  weekly = by_week.entries(declared_order(week_count * per_week, target))
+  expect best_plan(by_week, target).entries <= weekly
+  expect best_plan(by_factor, asked_factor * week_count + asked_week).entries <= 10.0 * weekly
+}
+
 // Returns the plan's count, which decides whether `compile` warns, and the program's real size.
 fn entries_and_steps(file: Str) -> (F64, F64) {
   network = network_file.parse(file).network
