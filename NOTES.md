@@ -17,6 +17,7 @@
 11. Listing all of a factor's states, or forecasting its usual chances, changes no answer.
 12. Saying that a factor wasn't observed gives exactly the answer that leaving that word out gives.
 13. A misspelled factor or state is refused, and never taken as unobserved.
+14. The chosen order never makes more table entries than the order in which I declared my factors.
 
 ## Other rules that a user would notice
 - Any factor may be observed, even the one that's asked about. Observing one factor in two different states is impossible.
@@ -30,6 +31,7 @@
 - A `#` anywhere begins a comment, even inside a word or a case's name. It runs to the LF, past any form feed or other rare separator.
 - A refused file's first mistake is reported, with its line, counted by LFs. Both kinds of file are UTF-8, and that's checked first. A network is checked next for a lone carriage return, ahead of any other mistake.
 - A percentage is rounded to a tenth, with ties going to even. Only a certainty is shown as 0.0% or 100.0%, and a near one as <0.1% or >99.9%.
+- A network's order, report and saved program only change between releases if an order with fewer table entries is found. Maize's program stays byte for byte the same.
 - A program is saved whole or not at all, and never over its own network. A refused network leaves the earlier program in place.
 - If the program is saved to standard output, the report goes to standard error.
 - `run` checks a program's first line, then its last line and checksum, and then the lines between. So damage to the first line is reported as not being a program, or as an older one to compile again.

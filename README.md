@@ -188,6 +188,12 @@ a network file or a command line is only tested, and so is printing the answer.
 - A decimal, a percentage or a fraction is read as exactly the number that's written, with any
   number of digits, and no other word is read as a chance.
 
+**The order:**
+
+- The chosen order never has more table entries than the order in which the factors are declared,
+  going by the count that decides the size warning. That this count fits what the compiler really
+  makes is only tested.
+
 **No crashes,** given enough memory and stack, and apart from the checks on every run below:
 
 - Every network that's accepted compiles. Choosing the order, compiling and answering all come to an
@@ -202,9 +208,9 @@ a network file or a command line is only tested, and so is printing the answer.
 - That `run` refuses an older program or a malformed one, and what each refusal says.
 - The command line, saving the file whole, and all that's printed, including the percentages and
   that fractions are in lowest terms.
-- That the order is a good one, that the steps and the bytes are reported rightly, and that the
-  warning comes for the right networks. The proofs allow any order and any size, and only say that a
-  warning, if there's one, is printed before compiling starts.
+- That the order is a good one even where the declared order is bad, that the steps and the bytes
+  are reported rightly, and that the size warning comes for the right networks. The proofs only say
+  that a size warning, if there's one, is printed before compiling starts.
 - That another evaluator which follows this page gets the same answers. A phone's own app isn't
   covered by any proof.
 
@@ -218,10 +224,21 @@ common divisor isn't proved. A chance that's shown as a percentage is at most on
 
 ## Size
 
-The order is the best of three greedy rules, and may not be the best there is. A program's size
-depends on how tangled the network is, and can grow exponentially. There's no limit, but `compile`
-warns first if the tables that it makes on the way will have over a million entries in all. A
-program has at most one step for each.
+`compile` tries five orders, and keeps the one whose tables have the fewest entries, or the first of
+those that tie. That may not be the best order there is. The order line says which it was:
+
+| Order | How it's chosen |
+|-|-|
+| fewest new links, lightest new links, smallest table | Three greedy rules, which each take whichever factor looks cheapest next. |
+| as declared | The order of the file, without the factor that's asked about. |
+| from end to end | A sweep along the network's links, from one of its far ends to the other. |
+
+So if you know a good order, declare your factors in it. For a model that repeats, that's usually
+week by week, and not factor by factor.
+
+A program's size depends on how tangled the network is, and can grow exponentially. There's no
+limit, but `compile` warns first if the tables that it makes on the way will have over a million
+entries in all. A program has at most one step for each.
 
 To tell whether a program fits on a phone, go by the bytes at the end of the size line. They're the
 size of the saved file, and are given with or without `-o`:
@@ -243,5 +260,9 @@ forecasts.
 |-|-:|-|
 | examples/maize.network | 146 | instant |
 | A chain of 5,000 factors | 51,000 | 0.6 s, 130 MB |
-| A grid of 10 by 10 | 270,000 | 0.1 s, 40 MB |
-| A grid of 14 by 14 | 23,000,000 | 22 s, 4.4 GB |
+| A grid of 10 by 10 | 100,000 | 0.02 s, 14 MB |
+| Nine factors a week, for 26 weeks | 350,000 | 0.1 s, 40 MB |
+| The same, declared factor by factor | 470,000 | 0.1 s, 50 MB |
+| 144 months, with a yearly lag | 1,500,000 | 0.5 s, 140 MB |
+| A grid of 14 by 14 | 2,400,000 | 0.8 s, 230 MB |
+| A grid of 16 by 16 | 11,000,000 | 5 s, 1 GB |

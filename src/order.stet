@@ -1,7 +1,8 @@
 // Chooses the order in which factors are eliminated. Finding the best is NP-hard, so this tries
-// several greedy rules on the network's graph, and keeps the order whose tables are smallest.
+// several methods on the network's graph, and keeps the order whose tables are smallest.
 import ./factors { Factor }
 import ./network { Network, lists_all_but }
+import ./sweep
 import ./workload
 
 // How to pick the next factor. Eliminating one makes a table over it and its neighbors, and so
@@ -12,9 +13,19 @@ pub table Rule      | title: Str {
   min_size          | "smallest table"
 }
 
+pub type Method = greedy(Rule) | declared | sweep
+
+pub fn Method.title(self) -> Str {
+  match self {
+    :greedy(rule) => rule.title
+    :declared => "as declared"
+    :sweep => "from end to end"
+  }
+}
+
 // `entries` counts those of every table that compiling in this order makes, so the program has at
 // most that many steps. It has no effect on the answers.
-pub data Plan { rule: Rule, order: List<Size>, entries: F64 }
+pub data Plan { method: Method, order: List<Size>, entries: F64 }
 
 pub fn choose(network: Network) -> Plan {
   claim never panics
@@ -54,15 +65,26 @@ fn varying(causes: [Size], factors: [Factor]) -> List<Size> {
 fn best_plan(graph: Graph, target: Size) -> Plan {
   proved require target < graph.state_counts.size
   claim lists_all_but(result.order, graph.state_counts.size, target)
+  claim identical(result.entries, graph.entries(result.order))
+  claim not (graph.entries(declared_order(graph.state_counts.size, target)) < result.entries)
 
-  plans = Rule.all.map(rule => follow(rule, graph, target))
-  plans.min_by(plan => plan.entries) else panic("there's at least one rule")
+  declared = declared_order(graph.state_counts.size, target)
+  countdown = sweep.countdown(graph.neighbors, target)
+  swept = declared.sorted_by(factor => -countdown[factor])
+  prove lists_all_but(swept, graph.state_counts.size, target)
+
+  // The first wins a tie, so put a new method last, where it only changes a program for the better.
+  var plans = Rule.all.map(rule => follow(rule, graph, target))
+  plans.push(graph.plan(:declared, declared))
+  plans.push(graph.plan(:sweep, swept))
+  plans.min_by(plan => plan.entries) else panic("there's at least one plan")
 }
 
 fn follow(rule: Rule, start: Graph, target: Size) -> Plan {
   proved require target < start.state_counts.size
   claim never panics
   claim lists_all_but(result.order, start.state_counts.size, target)
+  claim identical(result.entries, start.entries(result.order))
 
   count = start.state_counts.size
   var graph = copy start, order = List<Size>()
@@ -77,7 +99,7 @@ fn follow(rule: Rule, start: Graph, target: Size) -> Plan {
     for changed in graph.eliminate(factor) { costs[changed] = graph.cost(rule, changed) }
   }
 
-  Plan { rule, order, entries: start.entries(order) }
+  start.plan(:greedy(rule), order)
 }
 
 // Two factors are neighbors if they're in some table together.
@@ -120,6 +142,13 @@ fn Graph.entries(self, order: [Size]) -> F64 {
   proved require @has_all(order)
 
   workload.count_entries(@state_counts, @causes, order)
+}
+
+fn Graph.plan(self, method: Method, take order: List<Size>) -> Plan {
+  proved require @has_all(order)
+  claim result.order == old order and identical(result.entries, @entries(result.order))
+
+  Plan { method, entries: @entries(order), order }
 }
 
 fn Graph.link(edit self, a: Size, b: Size) {

@@ -22,7 +22,8 @@ fn tangle(seed: u64) -> Graph {
 
 test "a chain is eliminated from its ends toward the target" {
   chain = shaped(5, _ => 2, at => if at == 0 { [] } else { [at - 1] })
-  expect best_plan(chain, 2) == Plan { rule: :min_fill, order: [0, 1, 4, 3], entries: 70.0 }
+  expect best_plan(chain, 2)
+    == Plan { method: :greedy(:min_fill), order: [0, 1, 4, 3], entries: 70.0 }
 }
 
 test "a network's plan comes from its causes, its numbers of states and its target" {
@@ -40,8 +41,11 @@ test "a network's plan comes from its causes, its numbers of states and its targ
     """
   (weights, inputs) = (3 + 6 + 4, 3 + 2 + 2)
   (products, sums) = (4 + (2 + 6) + (3 + 3), 4 + 6)
-  expect choose(network_file.parse(file).network)
-    == Plan { rule: :min_fill, order: [2, 1], entries: F64(weights + inputs + products + sums) }
+  expect choose(network_file.parse(file).network) == Plan {
+    method: :greedy(:min_fill),
+    order: [2, 1],
+    entries: F64(weights + inputs + products + sums),
+  }
 }
 
 test "a cause of many effects goes after them" {
@@ -55,7 +59,7 @@ test "each rule beats the others on some network" {
   expect any seed in 0..100 {
     graph = tangle(u64(seed))
     plan = best_plan(graph, tangle_target)
-    plan.rule == rule
+    plan.method == :greedy(rule)
       and Rule.all.count(other => follow(other, graph, tangle_target).entries <= plan.entries) == 1
   }
 }

@@ -18,7 +18,7 @@ pub fn summary(plan: Plan, program: Program, byte_count: Size, cases: [Case]) ->
   proved require are_about(cases, program.factors)
 
   order = plan.order.map(factor => program.factors[factor].name)
-  var text = "Order ({plan.rule.title}): {listed(order, if_empty: "nothing to eliminate")}\n"
+  var text = "Order ({plan.method.title()}): {listed(order, if_empty: "nothing to eliminate")}\n"
   text += "Size: {size(program)}, {byte_count.with_noun("byte", "bytes")}\n"
   for case in cases {
     text += "\nCase {case.name}: {listed(case.words, if_empty: "nothing observed")}\n"

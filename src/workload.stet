@@ -34,6 +34,9 @@ pub fn count_entries(state_counts: [F64], causes: [List<Size>], order: [Size]) -
   for turn in 0..=last_turn {
     var (product, made) = multiply(waiting.swap_remove(turn) else [])
     entries += made
+
+    // A hopeless order's shapes have thousands of factors, and would be slow to finish counting.
+    if entries == F64.infinity() { break }
     if turn < last_turn {
       entries += size_of(product)  // Each of them is added to the sum.
       product.swap_remove(turn)
@@ -44,12 +47,14 @@ pub fn count_entries(state_counts: [F64], causes: [List<Size>], order: [Size]) -
   entries
 }
 
-// Takes the smallest first, as the compiler does, and counts the entries of each product.
+// Takes the smallest first, as the compiler does, and counts the entries of each product. It stops
+// short if that count is infinite.
 fn multiply(shapes: [Shape]) -> (Shape, F64) {
   var product = Shape(), entries = 0.0
   for at, shape in shapes.sorted_by(size_of) {
     for turn, state_count in shape { product[turn] = state_count }
     if at > 0 { entries += size_of(product) }
+    if entries == F64.infinity() { break }
   }
 
   (product, entries)

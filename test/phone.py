@@ -459,7 +459,7 @@ def test_tangled_network_compiles_with_a_warning():
 
 def test_many_signs_of_a_few_causes_compile_with_a_warning():
     """Eliminating a cause leaves only a small table, but multiplies scores of others to get it."""
-    factors = yes_or_no_network([[]] * 14 + list(itertools.combinations(range(14), 3)))
+    factors = yes_or_no_network([[]] * 15 + list(itertools.combinations(range(15), 3)))
     done = compile_network(factors, factors[0])
     assert re.search(r"Size: \d+,\d{3},\d{3} steps", done.stdout), done.stdout
     assert "too large for a phone" in done.stderr, done.stdout.splitlines()[1]

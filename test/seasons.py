@@ -23,7 +23,7 @@ def write_network(lines):
         print(*lines, sep="\n", file=file)
 
 
-def check_compiles(causes_by_name, target, megabytes):
+def check_compiles(causes_by_name, target, method, megabytes):
     """A network of these yes-or-no factors has to give a program that's under this size."""
     lines = []
     for name, causes in causes_by_name.items():
@@ -33,6 +33,7 @@ def check_compiles(causes_by_name, target, megabytes):
     write_network([*lines, f"ask {target}"])
     report = croprisk("compile", "network", "-o", "program")
     assert os.path.getsize("program") < megabytes * 10**6, report.splitlines()[1]
+    assert report.startswith(f"Order ({method}): "), report
 
 
 def check_answer(words, target, percents, yes):
@@ -52,7 +53,7 @@ def weekly(week_count):
 
 
 def test_season_declared_week_by_week():
-    check_compiles(weekly(26), "i25", megabytes=10)
+    check_compiles(weekly(26), "i25", "as declared", megabytes=10)
     yes = Fraction(
         "62449129861990588275681372217861819568014219938716135972923321642817992082568886"
         "6104054333605178553858798724747149063173996030361160791633280966047910842554079"
@@ -60,12 +61,12 @@ def test_season_declared_week_by_week():
         "51523133209063110265631968750000000000000000000000000000000000000000000000000000"
     )
     check_answer("a3=yes e20=no g25=yes", "i25", ["80.1%", "19.9%"], yes)
-    check_compiles(weekly(40), "i39", megabytes=16)
+    check_compiles(weekly(40), "i39", "as declared", megabytes=16)
 
 
 def test_season_declared_factor_by_factor():
     by_letter = dict(sorted(weekly(26).items(), key=lambda factor: factor[0][0]))
-    check_compiles(by_letter, "i25", megabytes=50)
+    check_compiles(by_letter, "i25", "from end to end", megabytes=50)
     yes = Fraction(
         "1244361281843291312901789291393923998205291246782238570629955758"
         "6886897832128850262445930953614376639688965941269094822411838514"
@@ -79,7 +80,7 @@ def test_season_declared_factor_by_factor():
 
 def test_months_with_a_yearly_lag():
     months = {f"m{at}": [f"m{at - lag}" for lag in (1, 12) if lag <= at] for at in range(144)}
-    check_compiles(months, "m143", megabytes=50)
+    check_compiles(months, "m143", "as declared", megabytes=50)
     yes = Fraction(
         "367289198160959660656667161945960073488427837915856157811860893982383748567757664078"
         "318177385387678741369259150608268692984264470476002788759638744125900935943666921895"
