@@ -1,4 +1,5 @@
 import random
+import tasks
 import ./evidence { parse_evidence }
 import ./model { Model }
 import ./network_file
@@ -73,4 +74,31 @@ test "an observation that's too unlikely for a float is still possible" {
   rare_snow = "no yes\n  0.{"9".repeat(400)} 0.{"0".repeat(399)}1"
   program = compile_file(armyworm.replace("no yes\n  1 0", rare_snow))
   expect chances(program, "snow=yes") == ["1/4", "3/4"]
+}
+
+// Fails if that takes much more memory than this.
+fn chances_within(megabytes: Size, program: Program, words: [Text]) -> List<Text>? {
+  limits = tasks.Limits { memory: megabytes << 20 }
+  tasks.isolated(limits: limits, () => chances(program, words.join(" ")))
+}
+
+// The rows have different denominators, so each day makes the numbers a good deal longer.
+fn daily_file(day_count: Size) -> Text {
+  states = List.filled_by(10, state => "s{state}").join(" ")
+  var file = "factor d0: {states}\n {" 1/10".repeat(10)}\n"
+  for day in 1..day_count {
+    file += "factor d{day} given d{day - 1}: {states}\n"
+    for k in 0..10 {
+      row = List.filled_by(10, state => "{if state == k { 200 + k } else { 100 }}/{1100 + k}")
+      file += "  s{k}: {row.join(" ")}\n"
+    }
+  }
+
+  file + "ask d{day_count - 1}"
+}
+
+test "two months of days, with a forecast each fortnight, are answered in little memory" {
+  program = compile_file(daily_file(60))
+  even = List.filled_by(10, state => "s{state}:10%").join(",")
+  expect chances_within(4, program, [7, 21, 35, 49].map(day => "d{day}={even}")) is not none
 }
