@@ -102,3 +102,31 @@ test "two months of days, with a forecast each fortnight, are answered in little
   even = List.filled_by(10, state => "s{state}:10%").join(",")
   expect chances_within(4, program, [7, 21, 35, 49].map(day => "d{day}={even}")) is not none
 }
+
+// Each factor is caused by one or two of the three before it, and its chances have 18 digits.
+fn long_file(edit rng: random.Rng, count: Size) -> Text {
+  var file = ""
+  for at in 0..count {
+    var causes = List.filled_by(min(at, 3), lag => " f{at - 1 - lag}")
+    rng.shuffle(edit causes)
+    causes.truncate(1 + rng.below(2))
+    file += "factor f{at}{if at == 0 { "" } else { " given" }}{causes.join("")}: 0 1\n"
+    for row in 0..(1 << causes.size) {
+      label = List.filled_by(causes.size, place => "{(row >> place) & 1}").join(" ")
+      (share, total) = (1 + rng.below(1 << 58), 1 << 59)
+      file += "  {label}: {share}/{total} {total - share}/{total}\n"
+    }
+  }
+
+  file + "ask f{rng.below(count)}"
+}
+
+test "any long, narrow network is answered in little memory, whatever is known" (seed: u64) {
+  var rng = random.new(seed)
+  program = compile_file(long_file(edit rng, 200))
+  words = List.filled_by(rng.below(4), third => {
+    "f{66 * third + rng.below(66)}={["0", "1,0", "0:1/3,1:2/3"][rng.below(3)]}"
+  })
+
+  expect chances_within(1, program, words) is not none
+}
