@@ -32,6 +32,7 @@
 - A refused file's first mistake is reported, with its line, counted by LFs. Both kinds of file are UTF-8, and that's checked first. A network is checked next for a lone carriage return, ahead of any other mistake.
 - A percentage is rounded to a tenth, with ties going to even. Only a certainty is shown as 0.0% or 100.0%, and a near one as <0.1% or >99.9%.
 - A network's order, report and saved program only change between releases if an order with fewer table entries is found. Maize's program stays byte for byte the same.
+- A year of days, with ten states each and a forecast each month, is answered in under 400 MB, by `run` and as a sample case.
 - A program is saved whole or not at all, and never over its own network. A refused network leaves the earlier program in place.
 - If the program is saved to standard output, the report goes to standard error.
 - `run` checks a program's first line, then its last line and checksum, and then the lines between. So damage to the first line is reported as not being a program, or as an older one to compile again.

@@ -137,7 +137,18 @@ that forecasts for related factors affect each other, so neither need come out a
 
 A state's chance is its weight divided by the total of the weights. If that total is 0, the
 observations are impossible. Use integers of any size, such as `BigInteger` or `BigInt`, since the
-weights soon outgrow 64 bits. `phone_answer` in test/phone.py does all of this.
+weights soon outgrow 64 bits.
+
+**To keep memory down, drop each result after its last use.** First go through the steps once, and
+note for each register the last addition or multiplication that names it. A register on the `output`
+line is never dropped. Then, on every pass, let go of a step's two operands once it's done, if that
+was their last use. They may be the same register. For a year of days with a forecast each month,
+that brings 2.5 GB down to 25 MB.
+
+**Forecasts can still make an answer long and slow,** however small the program is. That year's
+program is 0.9 MB, but its exact answer is 9.6 MB long, and takes 17 s on a desktop.
+
+`phone_answer` in test/phone.py does all of this.
 
 ## What's proved
 
@@ -211,6 +222,7 @@ a network file or a command line is only tested, and so is printing the answer.
 - That the order is a good one even where the declared order is bad, that the steps and the bytes
   are reported rightly, and that the size warning comes for the right networks. The proofs only say
   that a size warning, if there's one, is printed before compiling starts.
+- That a long model is answered in little memory.
 - That another evaluator which follows this page gets the same answers. A phone's own app isn't
   covered by any proof.
 
@@ -248,13 +260,13 @@ size of the saved file, and are given with or without `-o`:
 Neither the steps nor the warning count digits. A table's chances are all put over one denominator,
 so rows with many different denominators make long constants: 4,096 rows of counts such as
 `1234/5678` took only 33,000 steps, but 21 MB. Decimals and percentages share theirs.
-Answering keeps every step's result, so its memory grows with the square of a chain's length, to
-1.4 GB for 20,000 factors.
+Answering keeps only the results that it still needs, so a chain of 20,000 factors takes 30 MB.
 
 A list costs no more than a single state. A forecast adds a pass through the steps for each of its
-factor's states, and makes the last pass's numbers longer. The grid of 14 by 14 is answered in 4 s
-and 3.2 GB, or with two forecasts in 14 s and 4.3 GB. The chain of 5,000 takes 7 s with 200
-forecasts.
+factor's states, and makes the last pass's numbers longer. The grid of 14 by 14 is answered in 0.2 s
+and 220 MB, or with two forecasts in 0.5 s. A chain of 365 days, with ten states each and rows of
+counts, takes 17 s and 25 MB with twelve forecasts. Most of that time goes on putting the answer in
+lowest terms.
 
 | Network | Steps | Time and memory to compile |
 |-|-:|-|

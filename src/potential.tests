@@ -12,7 +12,7 @@ fn numbers(edit builder: Builder, factor: Size, values: [u64]) -> Potential {
 // Works out the entry for these states of factors 0, 1 and so on.
 fn Potential.entry(self, builder: Builder, states: [Size]) -> u64? {
   match self {
-    :leaf(register) => evaluate(builder.steps, [], Map())[register].to_u64()
+    :leaf(register) => evaluate(builder.steps, [register], [], Map())[0].to_u64()
     :split(factor, branches) => branches[states[factor]].entry(builder, states)
   }
 }

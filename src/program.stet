@@ -102,8 +102,7 @@ fn Program.evaluate(self, seen: [Observation], weightings: Map<Size, Weighting>)
   proved require weigh_every_state(weightings, @factors)
   claim result.map(weight => weight.value()) == @weights(Inputs { seen, weightings })
 
-  registers = evaluate(@steps, seen, weightings)
-  @outputs.map(output => registers[output])
+  evaluate(@steps, @outputs, seen, weightings)
 }
 
 proof fn shares_total_one(answer: Answer, weights: [Int]) {

@@ -76,26 +76,76 @@ pub spec fn run_of(steps: [Step], inputs: Inputs) -> Run {
   Run { inputs, values: earlier.values + [earlier.result_of(last)] }
 }
 
-pub fn evaluate(steps: [Step], seen: [Observation], weightings: Map<Size, Weighting>) -> List<Nat> {
+// Returns the values of the `outputs`. Forecasts can make every number very long, so each of the
+// others is dropped after the last step that uses it.
+pub fn evaluate(
+  steps: [Step],
+  outputs: [Register],
+  seen: [Observation],
+  weightings: Map<Size, Weighting>,
+) -> List<Nat> {
+  proved require is_straight_line(steps), every output in outputs { output < steps.size }
   proved require every step in steps {
     if step is :input(factor, state) and weightings.get(factor) is some(own) {
       state < own.weights.size
     }
   }
 
-  spec inputs = Inputs { seen, weightings }
-  claim result.map(number => number.value()) == run_of(steps, inputs).values
+  spec run = run_of(steps, Inputs { seen, weightings })
+  claim result.map(number => number.value()) == outputs.map(output => run.value(output))
 
+  last_use = find_last_uses(steps, outputs)
   var registers = List<Nat>()
   for at, step in steps {
-    invariant registers.map(number => number.value()) == run_of(steps[..at], inputs).values
+    invariant registers.size == at and every register, number in registers {
+      last_use[register] < at or number.value() == run.value(register)
+    }
 
     registers.push(match step {
       :input(factor, state) => input_value(seen, weightings, factor, state)
       :constant(number) => number
       :apply(operator, a, b) => operator.apply(registers[a], registers[b])
     })
+
+    if step is :apply(_, a, b) {
+      if last_use[a] == at { registers[a] = Nat.zero() }
+      if last_use[b] == at { registers[b] = Nat.zero() }
+    }
   }
 
-  registers
+  outputs.map(output => registers[output])
+}
+
+// For each register, the position of the last step that uses it. An output is used after them all.
+fn find_last_uses(steps: [Step], outputs: [Register]) -> List<Size> {
+  proved require is_straight_line(steps), every output in outputs { output < steps.size }
+  claim result.size == steps.size and every output in outputs { result[output] == steps.size }
+  claim are_kept_for(steps, result)
+
+  var last_use = List<Size>.filled(steps.size, 0)
+  for at, step in steps {
+    invariant are_kept_for(steps[..at], last_use)
+
+    if step is :apply(_, a, b) {
+      last_use[a] = at
+      last_use[b] = at
+    }
+  }
+
+  for output in outputs {
+    invariant are_kept_for(steps, last_use)
+
+    last_use[output] = steps.size
+  }
+
+  last_use
+}
+
+// None of these steps comes after the last use of one of its operands.
+spec fn are_kept_for(steps: [Step], last_use: [Size]) -> Bool {
+  every at, step in steps {
+    if step is :apply(_, a, b) {
+      max(a, b) < last_use.size and last_use[a] >= at and last_use[b] >= at
+    }
+  }
 }

@@ -114,11 +114,18 @@ def read_words(factors, seen):
 
 
 def run_steps(steps, output, lists, forecast_inputs):
-    """Returns the output's weights."""
+    """Returns the output's weights. Every other result is dropped after its last use."""
+    outputs = output.split(": ")[1].split(" ")
+    last_use = {}
+    for at, line in enumerate(steps):
+        _, _, *parts = line.split(" ")
+        if len(parts) == 3:
+            last_use[parts[0]] = last_use[parts[2]] = at
+    last_use.update(dict.fromkeys(outputs, len(steps)))
     registers = {}
-    for line in steps:
+    for at, line in enumerate(steps):
         name, step = line.split(" = ")
-        assert name == f"r{len(registers)}", line
+        assert name == f"r{at}", line
         if step.startswith("input "):
             factor, state = step[len("input ") :].split("=")
             allowed = all(state in states for which, states in lists if which == factor)
@@ -128,7 +135,10 @@ def run_steps(steps, output, lists, forecast_inputs):
         else:
             a, symbol, b = step.split(" ")
             registers[name] = {"+": sum, "*": math.prod}[symbol]([registers[a], registers[b]])
-    return [registers[name] for name in output.split(": ")[1].split(" ")]
+            for operand in {a, b}:
+                if last_use[operand] == at:
+                    del registers[operand]
+    return [registers[name] for name in outputs]
 
 
 def phone_answer(seen):

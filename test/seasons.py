@@ -1,8 +1,10 @@
 #!/usr/bin/env python3
 """Tries the built tool on models that last a season or longer, at their real size."""
+import hashlib
 import itertools
 import os
 import subprocess
+from concurrent.futures import ThreadPoolExecutor
 from fractions import Fraction
 
 TIME_LIMIT = 60  # seconds, for one command
@@ -11,9 +13,9 @@ TIME_LIMIT = 60  # seconds, for one command
 SAME_WEEK = dict(a="", b="a", c="ab", d="cb", e="d", f="dc", g="c", h="c", i="d")
 
 
-def croprisk(*arguments):
+def croprisk(*arguments, time_limit=TIME_LIMIT):
     command = [os.environ["PROGRAM"], *arguments]
-    done = subprocess.run(command, capture_output=True, encoding="utf-8", timeout=TIME_LIMIT)
+    done = subprocess.run(command, capture_output=True, encoding="utf-8", timeout=time_limit)
     assert done.returncode == 0, done
     return done.stdout
 
@@ -92,6 +94,31 @@ def test_months_with_a_yearly_lag():
     check_answer("m100=yes m131=yes m140=no", "m143", ["75.4%", "24.6%"], yes)
 
 
+def test_year_of_days_with_a_forecast_each_month():
+    states = [f"s{k}" for k in range(10)]
+    lines = [f"factor d0: {' '.join(states)}", " 1/10" * 10]
+    for day in range(1, 365):
+        lines.append(f"factor d{day} given d{day - 1}: {' '.join(states)}")
+        for k in range(10):
+            row = [f"{200 + k if state == k else 100}/{1100 + k}" for state in range(10)]
+            lines.append(f"  s{k}: {' '.join(row)}")
+    even = ",".join(f"{state}:10%" for state in states)
+    words = [f"d{day}={even}" for day in range(15, 365, 30)]
+    write_network([*lines, "ask d364"])
+    croprisk("compile", "network", "-o", "program")
+    write_network([*lines, "ask d364", f"case monthly: {' '.join(words)}"])
+    with ThreadPoolExecutor() as pool:
+        answer = pool.submit(croprisk, "run", "program", *words, time_limit=180)
+        report = pool.submit(croprisk, "compile", "network", time_limit=180)
+
+    # The answer is 9.6 MB long. This digest is from an evaluator that kept every step's result.
+    digest = hashlib.sha256(answer.result().encode()).hexdigest()
+    assert digest == "860f3279d0987900c8342e32e421ace8400df035e31e9e7ef3e3d1f0a684d2cd", digest
+    sample = [line.strip() for line in report.result().splitlines()[4:]]
+    assert sample == answer.result().splitlines()
+
+
 test_season_declared_week_by_week()
 test_season_declared_factor_by_factor()
 test_months_with_a_yearly_lag()
+test_year_of_days_with_a_forecast_each_month()
