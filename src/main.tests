@@ -383,13 +383,64 @@ test "a sample case's misspelled factor refuses the network, even if it's unknow
   })
 }
 
+const observed = "was observed in its state `unknown`, and not that it wasn't observed"
+const unobserved = "wasn't observed, and not that it has this state"
+
+fn warning(factor: Str, state: Str, meaning: Str) -> Text {
+  "croprisk: warning: {factor} has a state called `{state}`, and `{factor}=unknown` will mean "
+    + "that {factor} {meaning}, so consider renaming the state\n"
+}
+
 test "a state that's called unknown is still observed, in a case and by run" with scenarios {
   with_tool(() => {
     write_file("farm", farm.replace("present", "unknown"))
-    expect run_command("compile farm -o phone")
-      == CommandResult { stdout: farm_report.replace("present", "unknown") }
+    expect run_command("compile farm -o phone") == CommandResult {
+      stdout: farm_report.replace("present", "unknown"),
+      stderr: warning("pests", "unknown", observed),
+    }
+
     expect run_command("run phone pests=unknown yield=unknown")
       == CommandResult { stdout: "yield=poor   70.0%  7/10\nyield=good   30.0%  3/10\n" }
+  })
+}
+
+const varieties = """
+  factor variety: local hybrid unknown
+    1/2 1/4 1/4
+  factor yield given variety: poor good
+    local:   0.4 0.6
+    hybrid:  0.3 0.7
+    unknown: 0.7 0.3
+  ask yield
+
+  """
+
+test "compile warns of a state called unknown, and reports as usual" with scenarios {
+  (state, meaning, poor, good) = each(
+    ("unknown", observed, "70.0%  7/10", "30.0%  3/10"),
+    ("Unknown", unobserved, "45.0%  9/20", "55.0%  11/20"),
+  )
+  stdout = """
+    Order (fewest new links): variety
+    Size: 23 steps (5 inputs, 5 constants, 4 additions, 9 multiplications), 466 bytes
+
+    Case ticked: variety=unknown
+      yield=poor   {poor}
+      yield=good   {good}
+
+    """
+  with_tool(() => {
+    write_file("farm", varieties.replace("unknown", state) + "case ticked: variety=unknown\n")
+    expect run_command("compile farm")
+      == CommandResult { stdout, stderr: warning("variety", state, meaning) }
+  })
+}
+
+test "a refused network gets no warning" with scenarios {
+  with_tool(() => {
+    write_file("farm", varieties + "case late: yield=fair\n")
+    expect run_command("compile farm")
+      == complaint(1, "farm:8: yield has no state `fair`, only: poor good")
   })
 }
 
