@@ -1,4 +1,5 @@
 // These tests run the real main on a simulated machine.
+import random
 import server/scenarios {
   CommandResult, check_all_or_nothing, check_concurrent, read_file, read_file_bytes, run_command,
   start_command, write_file,
@@ -433,6 +434,32 @@ test "compile warns of a state called unknown, and reports as usual" with scenar
     write_file("farm", varieties.replace("unknown", state) + "case ticked: variety=unknown\n")
     expect run_command("compile farm")
       == CommandResult { stdout, stderr: warning("variety", state, meaning) }
+  })
+}
+
+fn draw_spelling(edit rng: random.Rng) -> Text {
+  if rng.below(3) == 0 { return "unknown" }
+  List.filled_by(7, at => ["unknown", "UNKNOWN"][rng.below(2)][at..at + 1]).join("")
+}
+
+test "each spelling of unknown gets a warning, and nothing else does" (seed: u64) with scenarios {
+  var rng = random.new(seed), network = "", warnings = ""
+  for factor in ["soil", "unknown", "mbũri", `"a\b"`] {
+    spellings = Set.of(List.filled_by(rng.below(4), _ => draw_spelling(edit rng)))
+    var states = spellings.keys() + ["unknown_variety", "not-Unknown", "unknow"]
+    rng.shuffle(edit states)
+    network += "factor {factor}: {states.join(" ")}\n  1{" 0".repeat(states.size - 1)}\n"
+    meaning = if spellings.has("unknown") { observed } else { unobserved }
+    for state in states {
+      if spellings.has(state) { warnings += warning(factor, state, meaning) }
+    }
+  }
+
+  with_tool(() => {
+    write_file("farm", network + "ask soil")
+    compiled = run_command("compile farm -o phone")
+    expect compiled.exit_code == 0 and compiled.stderr == warnings
+    expect run_command("run phone") is CommandResult { exit_code: 0, stderr: "", .. }
   })
 }
 
