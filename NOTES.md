@@ -1,7 +1,7 @@
 # Notes
 
 ## Open questions
-- **What should `variety=unknown` mean if `variety` has a state called `unknown`?** The ticket says that any factor may be given as unknown, but networks and saved programs may already have such a state. Taking the word as "not observed" would drop a real observation and change their answers, against rules 1 and 7. So for such a factor, the word still observes that state. The catch is that a ticked "unknown" box on the form then observes it too, with no warning. Should `compile` warn about such a state, or refuse it in new networks?
+None.
 
 ## Rules that must always hold
 1. The compiled program gives exactly the chance that my tables define, whatever was observed.
@@ -18,11 +18,13 @@
 12. Saying that a factor wasn't observed gives exactly the answer that leaving that word out gives.
 13. A misspelled factor or state is refused, and never taken as unobserved.
 14. The chosen order never makes more table entries than the order in which I declared my factors.
+15. A network never compiles without a warning if it has a state called `unknown`, however it's capitalized.
 
 ## Other rules that a user would notice
 - Any factor may be observed, even the one that's asked about. Observing one factor in two different states is impossible.
-- `FACTOR=unknown`, spelled just so and alone after the `=`, says that a declared factor wasn't observed. It may be repeated, and takes nothing away from other words. If that factor has a state called `unknown`, the word observes that state (see the open question).
+- `FACTOR=unknown`, spelled just so and alone after the `=`, says that a declared factor wasn't observed. It may be repeated, and takes nothing away from other words. If that factor has a state called `unknown`, the word observes that state, so rule 12 doesn't apply to it.
 - Any other word with a `:` after its `=` is a forecast, and the rest are lists, of one state or more. One that names an undeclared factor or state is refused. The phone's app has to do the same.
+- Warnings about states come in the order that they're declared, and before any size warning. If a factor has both `unknown` and `Unknown`, each gets one, and both say that the word observes `unknown`.
 - The first word with a mistake is the one reported, and a refusal comes before "impossible". A forecast that leaves states out names them all, whatever its total.
 - A case's heading shows its words as they were written, with one space between them, even if every one is unknown.
 - To observe a factor whose name begins with `-`, put `--` before the observations. Without it, the command is refused.

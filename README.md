@@ -73,7 +73,9 @@ and many pests with 84.6%. Observations shift a forecast's chances too.
 
 - `factor` names a factor, any causes after `given`, and its states. Causes are declared first.
   Avoid calling a state `unknown`, or an officer who ticks "unknown" on a form will be taken to have
-  observed it. A name such as `unidentified` is safe.
+  observed it. If it's spelled `Unknown`, then `FACTOR=unknown` doesn't observe it. Such a network
+  is valid, but `compile` warns of each such state on standard error, however it's capitalized.
+  A name such as `unidentified` or `unknown_variety` is safe.
 - Its table has an indented row for each combination of its causes' states, in any order. A row has
   a chance for each state, and has to total exactly one, so write a third as `1/3` and not `0.333`.
 - `ask` names the one factor whose chances are wanted.
@@ -196,6 +198,8 @@ a network file or a command line is only tested, and so is printing the answer.
   one chance for each state.
 - A row's total is accepted if it's exactly one, and refused otherwise. No row is adjusted to fit.
 - A network that's accepted has no carriage return without an LF right after it.
+- Before a network is compiled, a warning is printed for each state called `unknown`, however it's
+  capitalized. What it says, and that no other state gets one, are only tested.
 - A decimal, a percentage or a fraction is read as exactly the number that's written, with any
   number of digits, and no other word is read as a chance.
 

@@ -4,6 +4,7 @@ import io
 import system
 import ./compiler
 import ./evidence { parse_evidence }
+import ./factors { Factor }
 import ./lines { Refusal }
 import ./listing
 import ./network_file
@@ -42,15 +43,34 @@ fn read_with<T: Owned>(file: cli.File, parse: fn(Str) -> T fails Refusal) -> T {
 
 fn compile(source: cli.File, out: cli.File?) -> u8 {
   // Compiling may run out of memory, so any warning has been given by then.
-  claim before compiler.compile(_, _) { report.size_warning returned none or io.print_error called }
+  claim before compiler.compile(_, _) {
+    any report.size_warning(_) returned found {
+      if found is some(warning) { warn(warning) called }
+    }
+  }
+
+  // No network is compiled until each state called unknown, in any capitals, has had its warning.
+  claim before compiler.compile(network, _) {
+    every factor in network.factors {
+      every state in factor.states {
+        if state.lower_ascii() == "unknown" { warn_of_state(factor, state) called }
+      }
+    }
+  }
 
   if out is some(saved) and io.is_same_file(source.path(), saved.path()) {
     fail Failure { exit_code: exit_trouble, message: "--out would overwrite the network" }
   }
 
   file = read_with(source, network_file.parse)
+  for factor in file.network.factors {
+    for state in factor.states {
+      if state.lower_ascii() == "unknown" { warn_of_state(factor, state) }
+    }
+  }
+
   plan = order.choose(file.network)
-  if report.size_warning(plan) is some(warning) { io.print_error("croprisk: warning: {warning}") }
+  if report.size_warning(plan) is some(warning) { warn(warning) }
   program = compiler.compile(file.network, plan.order)
 
   // This is asked first, since a save replaces the file.
@@ -59,6 +79,18 @@ fn compile(source: cli.File, out: cli.File?) -> u8 {
   summary = report.summary(plan, program, byte_count, file.cases)
   if saves_to_stdout { io.print_error(summary.trim_suffix("\n")) } else { print(summary) }
   0
+}
+
+fn warn_of_state(factor: Factor, state: Str) {
+  claim warn called
+
+  warn(report.state_warning(factor, state))
+}
+
+fn warn(warning: Str) {
+  claim io.print_error called
+
+  io.print_error("croprisk: warning: {warning}")
 }
 
 // Returns the size of the program's file, even if there's nowhere to save it. The text may be huge,

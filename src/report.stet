@@ -1,5 +1,5 @@
 // What the command prints for people to read.
-import ./factors { Outcome }
+import ./factors { Factor, Outcome }
 import ./network_file { Case, are_about }
 import ./order { Plan }
 import ./program { Answer, Program }
@@ -12,6 +12,20 @@ pub fn size_warning(plan: Plan) -> Text? {
   if plan.entries <= F64(many_entries) { return none }
   "the best order found has over {many_entries.with_commas()} table entries, "
     + "so compiling may run out of memory, or make a program that's too large for a phone"
+}
+
+// For a state that's spelled unknown, however it's capitalized. What the word means depends on the
+// whole factor, which may have both `Unknown` and `unknown`.
+pub fn state_warning(factor: Factor, state: Str) -> Text {
+  name = factor.name
+  meaning = if factor.states.has("unknown") {
+    "was observed in its state `unknown`, and not that it wasn't observed"
+  } else {
+    "wasn't observed, and not that it has this state"
+  }
+
+  "{name} has a state called `{state}`, and `{name}=unknown` will mean that {name} {meaning}, "
+    + "so consider renaming the state"
 }
 
 pub fn summary(plan: Plan, program: Program, byte_count: Size, cases: [Case]) -> Text {
