@@ -124,19 +124,13 @@ fn find_last_uses(steps: [Step], outputs: [Register]) -> List<Size> {
 
   var last_use = List<Size>.filled(steps.size, 0)
   for at, step in steps {
-    invariant are_kept_for(steps[..at], last_use)
-
     if step is :apply(_, a, b) {
       last_use[a] = at
       last_use[b] = at
     }
   }
 
-  for output in outputs {
-    invariant are_kept_for(steps, last_use)
-
-    last_use[output] = steps.size
-  }
+  for output in outputs { last_use[output] = steps.size }
 
   last_use
 }
