@@ -150,7 +150,7 @@ that brings 2.5 GB down to 25 MB.
 **Forecasts can still make an answer long and slow,** however small the program is. That year's
 program is 0.9 MB, but its exact answer is 9.6 MB long, and takes 17 s on a desktop.
 
-`phone_answer` in test/phone.py does all of this.
+`phone_answer` in examples/phone.py does all of this.
 
 ## What's proved
 
@@ -231,7 +231,7 @@ a network file or a command line is only tested, and so is printing the answer.
   covered by any proof.
 
 Random networks, written in decimals, percentages and fractions, are compared with a model that
-visits every combination. test/phone.py checks saved programs with a separate evaluator and model,
+visits every combination. test/answers.py checks saved programs with a separate evaluator and model,
 on factors of one to four states, chances of zero and impossible observations. Both draw lists,
 forecasts and unknown factors too.
 

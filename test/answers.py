@@ -1,8 +1,5 @@
 #!/usr/bin/env python3
-"""Evaluates saved programs as a phone's app would, knowing only what README.md says of them.
-
-The answers are compared with the run command's, and with ones worked out here in exact fractions.
-"""
+"""Compares the answers of the run command and the sample evaluator with a slow model's."""
 import itertools
 import math
 import os
@@ -13,9 +10,11 @@ import sys
 import zlib
 from collections import Counter, namedtuple
 from fractions import Fraction
+from pathlib import Path
 
-if hasattr(sys, "set_int_max_str_digits"):
-    sys.set_int_max_str_digits(0)
+sys.path.insert(0, str(Path(__file__).resolve().parents[1] / "examples"))
+from phone import RefusedProgram, RefusedWord, phone_answer
+
 random.seed(1)
 STATES = ("no", "yes")
 TIME_LIMIT = 60  # seconds, for one command
@@ -26,14 +25,6 @@ NAMES = "end factor given ask case input output r0 + * 0 1/2 5% <300mm -5Â°C mbÅ
 
 # `rows` has a list of chances for each tuple of the causes' states.
 Factor = namedtuple("Factor", "name states causes rows")
-
-
-class RefusedWord(Exception):
-    pass
-
-
-class RefusedProgram(Exception):
-    pass
 
 
 def croprisk(*arguments, exit_code=0):
@@ -75,100 +66,8 @@ def compile_network(factors, target, cases=()):
     return done
 
 
-def checked_lines(saved):
-    """Takes a program's bytes. Returns the lines between its first and its last, if it's intact."""
-    covered, ending = saved[:-13], saved[-13:]
-    if not covered.startswith(b"croprisk program 2\n"):
-        raise RefusedProgram("this isn't a program, or its network has to be compiled again")
-    if not covered.endswith(b"\n") or ending != b"end %08x\n" % zlib.crc32(covered):
-        raise RefusedProgram("the program is damaged or cut short")
-    return covered.decode("utf-8").split("\n")[1:-1]
-
-
-def read_chance(text):
-    """Reads a fraction, a percentage or a decimal, as a table would."""
-    if not re.fullmatch(r"[0-9]+/0*[1-9][0-9]*|([0-9]+\.?[0-9]*|\.[0-9]+)%?", text):
-        raise RefusedWord(f"{text} isn't a chance")
-    return Fraction(text[:-1]) / 100 if text.endswith("%") else Fraction(text)
-
-
-def read_words(factors, seen):
-    """Returns a (factor, states) pair for each list, and each forecast's chances by its factor."""
-    lists, forecasts = [], {}
-    for factor, text in seen:
-        if text == "unknown" and factor in factors and "unknown" not in factors[factor]:
-            continue
-        entries = [entry.partition(":") for entry in text.split(",")]
-        states = {state for state, _, _ in entries}
-        if len(states) < len(entries) or not states <= set(factors.get(factor, [])):
-            raise RefusedWord(f"{factor}={text} has a state that's undeclared or named twice")
-        if ":" not in text:
-            lists.append((factor, states))
-            continue
-        if factor in forecasts:
-            raise RefusedWord(f"{factor} already has a forecast")
-        forecasts[factor] = {state: read_chance(chance) for state, _, chance in entries}
-        if states != set(factors[factor]) or sum(forecasts[factor].values()) != 1:
-            raise RefusedWord(f"{factor}={text} leaves a state out, or doesn't total one")
-    return lists, forecasts
-
-
-def run_steps(steps, output, lists, forecast_inputs):
-    """Returns the output's weights. Every other result is dropped after its last use."""
-    outputs = output.split(": ")[1].split(" ")
-    last_use = {}
-    for at, line in enumerate(steps):
-        _, _, *parts = line.split(" ")
-        if len(parts) == 3:
-            last_use[parts[0]] = last_use[parts[2]] = at
-    last_use.update(dict.fromkeys(outputs, len(steps)))
-    registers = {}
-    for at, line in enumerate(steps):
-        name, step = line.split(" = ")
-        assert name == f"r{at}", line
-        if step.startswith("input "):
-            factor, state = step[len("input ") :].split("=")
-            allowed = all(state in states for which, states in lists if which == factor)
-            registers[name] = forecast_inputs.get((factor, state), 1) if allowed else 0
-        elif re.fullmatch("[0-9]+", step):
-            registers[name] = int(step)
-        else:
-            a, symbol, b = step.split(" ")
-            registers[name] = {"+": sum, "*": math.prod}[symbol]([registers[a], registers[b]])
-            for operand in {a, b}:
-                if last_use[operand] == at:
-                    del registers[operand]
-    return [registers[name] for name in outputs]
-
-
-def phone_answer(seen):
-    """Takes a pair for each word, such as ("soil", "loam,clay") or ("pests", "few:0.2,many:0.8").
-
-    Returns each state's chance, or None if what's given is impossible.
-    """
-    with open("program", "rb") as file:
-        *body, output = checked_lines(file.read())
-    declarations = itertools.takewhile(lambda line: line.startswith("factor "), body)
-    headings = (line[len("factor ") :].split(": ") for line in declarations)
-    factors = {factor: states.split(" ") for factor, states in headings}
-    steps = body[len(factors) :]
-    lists, forecasts = read_words(factors, seen)
-    forecast_inputs = {}
-    for factor, chances in forecasts.items():
-        divisors = {
-            state: chance.denominator * sum(run_steps(steps, output, [(factor, {state})], {}))
-            for state, chance in chances.items()
-            if chance > 0
-        }
-        if 0 in divisors.values():
-            return None
-        common = math.lcm(*divisors.values())
-        for state, chance in chances.items():
-            forecast_inputs[factor, state] = (
-                chance.numerator * common // divisors[state] if chance > 0 else 0
-            )
-    weights = run_steps(steps, output, lists, forecast_inputs)
-    return [Fraction(weight, sum(weights)) for weight in weights] if any(weights) else None
+def saved_program():
+    return Path("program").read_bytes()
 
 
 def check_printed(lines, target, chances):
@@ -191,7 +90,7 @@ def percent(chance):
 
 def check_answer(target, seen, chances):
     """Both the phone and the run command have to give these chances."""
-    assert phone_answer(seen) == chances, seen
+    assert phone_answer(saved_program(), seen) == chances, seen
     printed = croprisk("run", "program", "--", *words(seen), exit_code=0 if chances else 3)
     check_printed(printed.stdout.splitlines(), target, chances)
 
@@ -200,7 +99,7 @@ def check_refused(seen):
     """Neither the phone nor the run command may answer."""
     assert croprisk("run", "program", "--", *words(seen), exit_code=2).stdout == "", seen
     try:
-        chances = phone_answer(seen)
+        chances = phone_answer(saved_program(), seen)
     except RefusedWord:
         return
     raise AssertionError(f"the phone answered {chances} for {seen}")
@@ -212,7 +111,7 @@ def check_copy_refused(copy):
         file.write(copy)
     assert croprisk("run", "program", exit_code=1).stdout == "", copy
     try:
-        chances = phone_answer([])
+        chances = phone_answer(copy, [])
     except RefusedProgram:
         return
     raise AssertionError(f"the phone answered {chances} from {copy}")
@@ -377,7 +276,7 @@ def test_forecast_alone_comes_out_and_no_news_changes_nothing():
         ]
         all_states = as_list(other, len(other.states))
         as_usual = as_forecast(other, visit_every_world(factors, other, []))
-        check_answer(target, [all_states, *seen, as_usual], phone_answer(seen))
+        check_answer(target, [all_states, *seen, as_usual], phone_answer(saved_program(), seen))
 
 
 def test_drawn_unknowns_match_every_world():
@@ -437,8 +336,7 @@ def test_misspelled_observation_is_refused():
 def test_damaged_copy_is_refused():
     factors = yes_or_no_network([[]])
     compile_network(factors, factors[0])
-    with open("program", "rb") as file:
-        saved = file.read()
+    saved = saved_program()
     for at, byte in enumerate(saved):
         check_copy_refused(saved[:at])
         check_copy_refused(saved[:at] + bytes([byte ^ 1]) + saved[at + 1 :])
