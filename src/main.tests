@@ -5,19 +5,24 @@ import server/scenarios {
   start_command, write_file,
 }
 
-const field = """
+const farm = """
   factor pests: absent present
     3/4 1/4
-  factor yield given pests: failed good
-    absent: 0 1
+  factor yield given pests: poor good
+    absent: 10% 90%
     present: 0.7 0.3
   ask yield
-  case unvisited:
   case infested: pests=present
-  case muddled: pests=absent yield=failed
+
   """
 
-const field_report = """
+// Here a crop can't fail without pests, and the yield's states differ in length.
+fn hardy_farm() -> Text {
+  farm.cut_text("case ").0.replace("poor", "failed").replace("10% 90%", "0 1")
+    + "case unvisited:\ncase infested: pests=present\ncase muddled: pests=absent yield=failed"
+}
+
+const hardy_report = """
   Order (fewest new links): pests
   Size: 14 steps (4 inputs, 3 constants, 1 addition, 6 multiplications), 323 bytes
 
@@ -35,8 +40,28 @@ const field_report = """
   """
 
 fn with_tool(scene: fn()) {
-  scenarios.run(main, autostart: false, files: [("field", field)], scene)
+  scenarios.run(main, autostart: false, files: [("farm", farm)], scene)
 }
+
+const maize: [u8] = embed "../examples/maize.network"
+
+// Compiles the file `network` to the file `phone`, and returns the report.
+fn save_program(network: [u8]) -> Text {
+  write_file("network", network)
+  compiled = run_command("compile network -o phone")
+  expect compiled.exit_code == 0
+  compiled.stdout
+}
+
+// Starts with this network's program saved as `phone`.
+fn with_program(network: [u8], scene: fn()) {
+  with_tool(() => {
+    _ = save_program(network)
+    scene()
+  })
+}
+
+fn bytes_of(path: Str) -> List<u8> { read_file_bytes(path) else panic("the file was written") }
 
 fn complaint(exit_code: u8, message: Str) -> CommandResult {
   CommandResult { exit_code, stderr: "croprisk: {message}\n" }
@@ -44,13 +69,14 @@ fn complaint(exit_code: u8, message: Str) -> CommandResult {
 
 test "compile reports the order and the size, and answers the sample cases" with scenarios {
   with_tool(() => {
-    expect run_command("compile field") == CommandResult { stdout: field_report }
+    write_file("farm", hardy_farm())
+    expect run_command("compile farm") == CommandResult { stdout: hardy_report }
   })
 }
 
 test "a network with a mistake is refused" with scenarios {
   with_tool(() => {
-    write_file("short", field.replace("0.3", "0.29"))
+    write_file("short", farm.replace("0.3", "0.29"))
     expect run_command("compile short")
       == complaint(1, "short:5: this row of yield totals 99/100, and not 1")
     write_file("empty", "")
@@ -60,8 +86,9 @@ test "a network with a mistake is refused" with scenarios {
 
 test "run answers from the saved program alone" with scenarios {
   with_tool(() => {
-    expect run_command("compile field -o phone") == CommandResult { stdout: field_report }
-    write_file("field", "")
+    write_file("farm", hardy_farm())
+    expect run_command("compile farm -o phone") == CommandResult { stdout: hardy_report }
+    write_file("farm", "")
     expect run_command("run phone pests=present")
       == CommandResult { stdout: "yield=failed   70.0%  7/10\nyield=good     30.0%  3/10\n" }
     expect run_command("run phone yield=failed pests=absent") == CommandResult {
@@ -71,21 +98,10 @@ test "run answers from the saved program alone" with scenarios {
 
     expect run_command("run phone pests=some")
       == complaint(2, "pests has no state `some`, only: absent present")
-    expect run_command("run field")
-      == complaint(1, "field: a compiled program begins with `croprisk program 2`")
+    expect run_command("run farm")
+      == complaint(1, "farm: a compiled program begins with `croprisk program 2`")
   })
 }
-
-const farm = """
-  factor pests: absent present
-    3/4 1/4
-  factor yield given pests: poor good
-    absent: 10% 90%
-    present: 0.7 0.3
-  ask yield
-  case infested: pests=present
-
-  """
 
 const farm_program = """
   croprisk program 2
@@ -112,9 +128,7 @@ const farm_program = """
   """
 
 test "a program is saved with its checksum, and then gives answers" with scenarios {
-  with_tool(() => {
-    write_file("farm", farm)
-    expect run_command("compile farm -o phone").exit_code == 0
+  with_program(farm, () => {
     expect read_file("phone") == farm_program
     expect run_command("run phone yield=poor")
       == CommandResult { stdout: "yield=poor  100.0%  1\nyield=good    0.0%  0\n" }
@@ -162,12 +176,9 @@ test "a damaged, an older and a malformed program are each refused as that" with
   })
 }
 
-const maize: [u8] = embed "../examples/maize.network"
-
 test "the example gives what README.md shows" with scenarios {
   with_tool(() => {
-    write_file("maize", maize)
-    expect run_command("compile maize -o phone").stdout.lines()[1]
+    expect save_program(maize).lines()[1]
       == "Size: 146 steps (16 inputs, 16 constants, 38 additions, 76 multiplications), 2,665 bytes"
     write_file("copy", bytes_of("phone"))  // A thorough run damages the files that a test writes.
     expect run_command("run copy rainfall=low soil=sandy").stdout.lines() == [
@@ -179,19 +190,13 @@ test "the example gives what README.md shows" with scenarios {
 }
 
 test "the example's program is the very one that phones already have" with scenarios {
-  with_tool(() => {
-    write_file("maize", maize)
-    expect run_command("compile maize -o phone").exit_code == 0
-    expect bytes_of("phone").ends_with("\nend ce18e0f6\n")
-  })
+  with_program(maize, () => { expect bytes_of("phone").ends_with("\nend ce18e0f6\n") })
 }
 
 // What compile prints for one sample case, in place of the example's own.
 fn maize_case(words: Str) -> List<Text> {
-  write_file("maize", concat([maize.cut_bytes("case ").0, "case sample: {words}"]))
-  report = run_command("compile maize -o phone")
-  expect report.exit_code == 0
-  report.stdout.lines()[3..].map(line => Text(line.trim()))
+  report = save_program(concat([maize.cut_bytes("case ").0, "case sample: {words}"]))
+  report.lines()[3..].map(line => Text(line.trim()))
 }
 
 // A sample case, and run on the saved program, both have to print these lines.
@@ -199,7 +204,7 @@ fn expect_maize(words: Str, lines: [Text]) {
   with_tool(() => {
     printed = maize_case(words)
     expect printed[0] == "Case sample: {words}" and printed[1..] == lines
-    write_file("maize", "")
+    write_file("network", "")
     expect run_command("run phone {words}") == CommandResult {
       exit_code: if lines == [impossible] { 3 } else { 0 },
       stdout: lines.join("\n") + "\n",
@@ -289,9 +294,7 @@ test "a state that's forecast at 0 is ruled out" with scenarios {
 }
 
 test "run refuses a forecast that leaves a state out, and a second forecast" with scenarios {
-  with_tool(() => {
-    write_file("maize", maize)
-    expect run_command("compile maize -o phone").exit_code == 0
+  with_program(maize, () => {
     expect run_command("run phone rainfall=low:60%,normal:40%")
       == complaint(2, "the forecast of rainfall leaves out: high")
     expect run_command("run phone pests=few:1/2,many:1/2 pests=few:1/2,many:1/2")
@@ -362,9 +365,7 @@ test "run refuses an unknown that's misspelled, or isn't alone" with scenarios {
     ("pests=few,unknown", "pests has no state `unknown`, only: few many"),
     ("pests=few:1/2,many:1/4,unknown:1/4", "pests has no state `unknown`, only: few many"),
   )
-  with_tool(() => {
-    write_file("maize", maize)
-    expect run_command("compile maize -o phone").exit_code == 0
+  with_program(maize, () => {
     expect run_command("run phone {words}") == complaint(2, message)
   })
 }
@@ -519,9 +520,7 @@ test "a sample case's forecast with the wrong total refuses the network" with sc
 }
 
 test "the example's program is refused with two digits swapped" with scenarios {
-  with_tool(() => {
-    write_file("maize", maize)
-    expect run_command("compile maize -o phone").exit_code == 0
+  with_program(maize, () => {
     write_file("copy", bytes_of("phone").replace("r9 = 19\n", "r9 = 91\n"))
     expect run_command("run copy rainfall=low soil=sandy")
       == complaint(1, "copy: the program is damaged, since its checksum doesn't match")
@@ -529,22 +528,20 @@ test "the example's program is refused with two digits swapped" with scenarios {
 }
 
 test "a factor whose name begins with a dash is observed after --" with scenarios {
-  with_tool(() => {
-    write_file("dashed", field.replace("pests", "-pests"))
-    expect run_command("compile dashed -o phone").exit_code == 0
+  with_program(farm.replace("pests", "-pests"), () => {
     expect run_command("run phone -pests=present").exit_code == 2
     expect run_command("run phone -- -pests=present")
-      == CommandResult { stdout: "yield=failed   70.0%  7/10\nyield=good     30.0%  3/10\n" }
+      == CommandResult { stdout: "yield=poor   70.0%  7/10\nyield=good   30.0%  3/10\n" }
   })
 }
 
 test "a file that isn't UTF-8 is refused, with its line" with scenarios {
   with_tool(() => {
     // An editor that saves in Windows-1252 writes a degree sign as this one byte.
-    write_file("windows", concat([field, "\n# over 30", [0xb0], "C"]))
-    expect run_command("compile windows") == complaint(1, "windows:10: this line isn't UTF-8 text")
-    write_file("both", concat(["\r", field, [0xb0]]))
-    expect run_command("compile both") == complaint(1, "both:9: this line isn't UTF-8 text")
+    write_file("windows", concat([farm, "# over 30", [0xb0], "C"]))
+    expect run_command("compile windows") == complaint(1, "windows:8: this line isn't UTF-8 text")
+    write_file("both", concat(["\r", farm, [0xb0]]))
+    expect run_command("compile both") == complaint(1, "both:8: this line isn't UTF-8 text")
     write_file("cut", "croprisk program 2\nfactor mbũ".bytes[..29])
     expect run_command("run cut") == complaint(1, "cut:2: this line isn't UTF-8 text")
   })
@@ -559,14 +556,8 @@ test "a lone carriage return can't hide an observation in a comment" with scenar
 }
 
 fn with_accents(scene: fn()) {
-  with_tool(() => {
-    write_file("field", field.replace("pests", "mbũri").replace("good", "≥2t"))
-    expect run_command("compile field -o phone").exit_code == 0
-    scene()
-  })
+  with_program(farm.replace("pests", "mbũri").replace("good", "≥2t"), scene)
 }
-
-fn bytes_of(path: Str) -> List<u8> { read_file_bytes(path) else panic("the file was written") }
 
 test "a program that's cut short at any byte is refused" with scenarios {
   with_accents(() => {
@@ -589,7 +580,7 @@ test "a program with a bit flipped in any byte is refused" with scenarios {
 }
 
 test "a stray byte anywhere in either kind of file is blamed on its line" with scenarios {
-  (command, path) = each(("compile", "field"), ("run", "phone"))
+  (command, path) = each(("compile", "network"), ("run", "phone"))
   with_accents(() => {
     whole = bytes_of(path)
     var line = 1
@@ -605,7 +596,7 @@ test "a stray byte anywhere in either kind of file is blamed on its line" with s
 test "a refused network leaves the earlier program alone" with scenarios {
   with_tool(() => {
     write_file("phone", "earlier")
-    write_file("short", field.replace("0.3", "0.29"))
+    write_file("short", farm.replace("0.3", "0.29"))
     expect run_command("compile short -o phone").exit_code == 1
     expect read_file("phone") == "earlier"
   })
@@ -613,17 +604,17 @@ test "a refused network leaves the earlier program alone" with scenarios {
 
 test "the program is never saved over its network" with scenarios {
   with_tool(() => {
-    expect run_command("compile field -o ./field")
+    expect run_command("compile farm -o ./farm")
       == complaint(2, "--out would overwrite the network")
-    expect read_file("field") == field
+    expect read_file("farm") == farm
   })
 }
 
 // Starts with a program that has been saved, and a network that has been revised since.
 fn with_revision(scene: fn()) {
   with_tool(() => {
-    expect run_command("compile field -o phone").exit_code == 0
-    write_file("revised", field.replace("3/4 1/4", "1/2 1/2"))
+    expect run_command("compile farm -o phone").exit_code == 0
+    write_file("revised", farm.replace("3/4 1/4", "1/2 1/2"))
     scene()
   })
 }
@@ -646,7 +637,7 @@ test "a missing file or a wrong command line exits with 2" with scenarios {
 
 test "a reader that goes away ends the tool with 141" with scenarios {
   with_tool(() => {
-    process = start_command("compile field")
+    process = start_command("compile farm")
     process.close_output()
     expect process.wait_for_exit(1m) == 141
   })
