@@ -1,8 +1,9 @@
 import random
 import tasks
-import ./evidence { parse_evidence }
+import ./evidence { evidence_of }
 import ./model { Model }
 import ./network_file
+import ./two_state { Chances, draw_file, draw_some }
 
 fn other_factors(network: Network) -> List<Size> {
   List
@@ -16,7 +17,7 @@ fn compile_file(file: Str) -> Program {
 }
 
 fn chances(program: Program, words: Str) -> List<Text>? {
-  evidence = parse_evidence(program.factors, words.words().map(word => Text(word)))
+  evidence = evidence_of(program.factors, words)
   :chances(fractions) = program.answer(evidence) else return none
   fractions.map(fraction => "{fraction}")
 }
@@ -105,20 +106,14 @@ test "two months of days, with a forecast each fortnight, are answered in little
 
 // Each factor is caused by one or two of the three before it, and its chances have 18 digits.
 fn long_file(edit rng: random.Rng, count: Size) -> Text {
-  var file = ""
-  for at in 0..count {
-    var causes = List.filled_by(min(at, 3), lag => " f{at - 1 - lag}")
-    rng.shuffle(edit causes)
-    causes.truncate(1 + rng.below(2))
-    file += "factor f{at}{if at == 0 { "" } else { " given" }}{causes.join("")}: 0 1\n"
-    for row in 0..(1 << causes.size) {
-      label = List.filled_by(causes.size, place => "{(row >> place) & 1}").join(" ")
-      (share, total) = (1 + rng.below(1 << 58), 1 << 59)
-      file += "  {label}: {share}/{total} {total - share}/{total}\n"
-    }
-  }
-
-  file + "ask f{rng.below(count)}"
+  draw_file(
+    edit rng,
+    count,
+    Chances { least: 1, most: 1 << 58, total: 1 << 59 },
+    (edit own, at) => {
+      draw_some(edit own, List.filled_by(min(at, 3), lag => at - 1 - lag), fewest: 1, most: 2)
+    },
+  )
 }
 
 test "any long, narrow network is answered in little memory, whatever is known" (seed: u64) {

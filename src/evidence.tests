@@ -1,12 +1,15 @@
 import ./factors { parse_factor }
 
+// Reads words with spaces between them. Other modules' tests use this too.
+pub fn evidence_of(factors: [Factor], words: Str) -> Evidence {
+  parse_evidence(factors, words.words().map(word => Text(word)))
+}
+
 fn field() -> List<Factor> {
   [parse_factor([], "rain", "low normal high"), parse_factor([], "soil", "clay sand")]
 }
 
-fn read(words: Str) -> Evidence {
-  parse_evidence(field(), words.words().map(word => Text(word)))
-}
+fn read(words: Str) -> Evidence { evidence_of(field(), words) }
 
 fn mistake_in(words: Str) -> Text? {
   _ = read(words) catch mistake { return mistake.message }
@@ -28,7 +31,7 @@ test "a misspelled observation is refused, and isn't taken as unobserved" {
   expect mistake_in(word) == message
 }
 
-test "a list is refused if a state is unknown, empty or named twice" {
+test "a list is refused if a state is undeclared, empty or named twice" {
   (word, message) = each(
     ("rain=low,clay", "rain has no state `clay`, only: low normal high"),
     ("rain=low,", "rain has no state ``, only: low normal high"),

@@ -2,6 +2,7 @@ import random
 import ./compiler
 import ./model { Model }
 import ./network_file
+import ./two_state { Chances, draw_file, draw_some }
 
 fn shaped(count: Size, states: fn(Size) -> Size, causes: fn(Size) -> List<Size>) -> Graph {
   Graph.of(List.filled_by(count, at => states(at)), List.filled_by(count, at => causes(at)))
@@ -95,10 +96,7 @@ test "however a season is declared, its order is about as good as week by week" 
   var rng = random.new(seed)
   per_week = 8 + rng.below(3)
   same_week = List.filled_by(per_week, factor => {
-    var causes = List.filled_by(factor, cause => Size(cause))
-    rng.shuffle(edit causes)
-    causes.truncate(1 + rng.below(2))
-    causes
+    draw_some(edit rng, List.filled_by(factor, cause => cause), fewest: 1, most: 2)
   })
 
   by_week = season(same_week, (week, factor) => week * per_week + factor)
@@ -127,20 +125,9 @@ test "a program never has more steps than its plan has entries" (seed: u64) {
 // alike, so the compiler finds few steps to leave out.
 fn crowded_file(edit rng: random.Rng) -> Text {
   (count, cause_count) = (1 + rng.below(40), 1 + rng.below(9))
-  var file = ""
-  for at in 0..count {
-    var causes = List.filled_by(min(at, cause_count), cause => " f{cause}")
-    rng.shuffle(edit causes)
-    causes.truncate(rng.below(4))
-    file += "factor f{at}{if causes.is_empty() { "" } else { " given" }}{causes.join("")}: 0 1\n"
-    for row in 0..(1 << causes.size) {
-      label = List.filled_by(causes.size, place => "{(row >> place) & 1}").join(" ")
-      share = 2 + rng.below(10_000)
-      file += "  {label}: {share}/10007 {10_007 - share}/10007\n"
-    }
-  }
-
-  file + "ask f{rng.below(count)}"
+  draw_file(edit rng, count, Chances { least: 2, most: 10_001, total: 10_007 }, (edit own, at) => {
+    draw_some(edit own, List.filled_by(min(at, cause_count), cause => cause), fewest: 0, most: 3)
+  })
 }
 
 test "where few steps can be left out, a plan's count is near the program's size" (seed: u64) {

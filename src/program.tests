@@ -1,4 +1,4 @@
-import ./evidence { parse_evidence }
+import ./evidence { evidence_of }
 import ./factors { parse_factor }
 
 // Rain is low with weight 2, high with weight 6, and never a flood.
@@ -17,7 +17,7 @@ fn answer_for(words: Str) -> Text {
     outputs: [4, 5, 0],
   }
 
-  match program.answer(parse_evidence(program.factors, words.words().map(word => Text(word)))) {
+  match program.answer(evidence_of(program.factors, words)) {
     :impossible => "impossible"
     :chances(chances) => chances.map(chance => "{chance}").join(" ")
   }
