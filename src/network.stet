@@ -10,10 +10,7 @@ pub type Network {
 }
   where tables.size == factors.size,
     target < factors.size,
-    // Causes come before their effects, so nothing depends on itself.
-    every factor, own in tables {
-      every cause in own.causes { cause < factor }
-    }
+    every factor, own in tables { precede(own.causes, factor) }
   // No table lacks a row, and no row has too few chances or too many.
   claim are_whole(@tables, @factors)
   claim have_distinct_names(@factors)
@@ -26,9 +23,12 @@ pub fn Network.new(take factors: List<Factor>, take tables: List<Table>, target:
   Network { factors, tables, target }
 }
 
+// Causes come before their effects, so nothing depends on itself.
+pub fn precede(causes: [Size], effect: Int) -> Bool { causes.all(cause => cause < effect) }
+
 pub spec fn are_whole(tables: [Table], factors: [Factor]) -> Bool {
   tables.size == factors.size and every factor, own in tables {
-    (every cause in own.causes { cause < factor })
+    precede(own.causes, factor)
       and (every _, row in own.rows { row.chances.size == factors[factor].states.size })
       and has_every_row(own.rows, own.causes, factors)
   }

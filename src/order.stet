@@ -1,9 +1,9 @@
 // Chooses the order in which factors are eliminated. Finding the best is NP-hard, so this tries
 // several methods on the network's graph, and keeps the order whose tables are smallest.
-import ./factors { Factor }
 import ./network { Network, lists_all_but }
+import ./outline { Outline }
 import ./sweep
-import ./workload
+import ./workload { count_entries }
 
 // How to pick the next factor. Eliminating one makes a table over it and its neighbors, and so
 // links those neighbors to each other.
@@ -33,11 +33,13 @@ pub fn choose(network: Network) -> Plan {
   claim network.is_elimination_order(result.order)
 
   // The plan's count is that of its own order, and the declared order's is never lower.
-  claim identical(result.entries, graph_of(network).entries(result.order))
-  claim not (graph_of(network).entries(declared_order(network.factors.size, network.target))
-    < result.entries)
+  claim identical(result.entries, count_entries(Outline.of(network), result.order))
+  claim not (count_entries(
+    Outline.of(network),
+    declared_order(network.factors.size, network.target),
+  ) < result.entries)
 
-  best_plan(graph_of(network), network.target)
+  best_plan(Outline.of(network), network.target)
 }
 
 fn declared_order(count: Size, target: Size) -> List<Size> {
@@ -49,42 +51,38 @@ fn declared_order(count: Size, target: Size) -> List<Size> {
   order
 }
 
-fn graph_of(network: Network) -> Graph {
-  state_counts: List<Size> = network.factors.map(factor => factor.states.size)
-  Graph.of(state_counts, network.tables.map(own => varying(own.causes, network.factors)))
-}
+fn best_plan(outline: Outline, target: Size) -> Plan {
+  proved require target < outline.factor_count()
+  claim lists_all_but(result.order, outline.factor_count(), target)
+  claim identical(result.entries, count_entries(outline, result.order))
+  claim not (count_entries(outline, declared_order(outline.factor_count(), target))
+    < result.entries)
 
-fn varying(causes: [Size], factors: [Factor]) -> List<Size> {
-  proved require every cause in causes { cause < factors.size }
-  claim never panics
-  claim every cause in result { causes.has(cause) }
-
-  causes.filter(cause => factors[cause].can_vary())
-}
-
-fn best_plan(graph: Graph, target: Size) -> Plan {
-  proved require target < graph.state_counts.size
-  claim lists_all_but(result.order, graph.state_counts.size, target)
-  claim identical(result.entries, graph.entries(result.order))
-  claim not (graph.entries(declared_order(graph.state_counts.size, target)) < result.entries)
-
-  declared = declared_order(graph.state_counts.size, target)
+  graph = Graph.of(outline)
+  declared = declared_order(outline.factor_count(), target)
   countdown = sweep.countdown(graph.neighbors, target)
   swept = declared.sorted_by(factor => -countdown[factor])
-  prove lists_all_but(swept, graph.state_counts.size, target)
+  prove lists_all_but(swept, outline.factor_count(), target)
 
   // The first wins a tie, so put a new method last, where it only changes a program for the better.
-  var plans = Rule.all.map(rule => follow(rule, graph, target))
-  plans.push(graph.plan(:declared, declared))
-  plans.push(graph.plan(:sweep, swept))
+  var plans = Rule.all.map(rule => Plan.of(outline, :greedy(rule), follow(rule, graph, target)))
+  plans.push(Plan.of(outline, :declared, declared))
+  plans.push(Plan.of(outline, :sweep, swept))
   plans.min_by(plan => plan.entries) else panic("there's at least one plan")
 }
 
-fn follow(rule: Rule, start: Graph, target: Size) -> Plan {
+fn Plan.of(outline: Outline, method: Method, take order: List<Size>) -> Plan {
+  proved require every factor in order { factor < outline.factor_count() }
+  claim result.order == old order
+    and identical(result.entries, count_entries(outline, result.order))
+
+  Plan { method, entries: count_entries(outline, order), order }
+}
+
+fn follow(rule: Rule, start: Graph, target: Size) -> List<Size> {
   proved require target < start.state_counts.size
   claim never panics
-  claim lists_all_but(result.order, start.state_counts.size, target)
-  claim identical(result.entries, start.entries(result.order))
+  claim lists_all_but(result, start.state_counts.size, target)
 
   count = start.state_counts.size
   var graph = copy start, order = List<Size>()
@@ -99,15 +97,12 @@ fn follow(rule: Rule, start: Graph, target: Size) -> Plan {
     for changed in graph.eliminate(factor) { costs[changed] = graph.cost(rule, changed) }
   }
 
-  start.plan(:greedy(rule), order)
+  order
 }
 
 // Two factors are neighbors if they're in some table together.
-type Graph { state_counts: List<F64>, causes: List<List<Size>>, neighbors: List<Set<Size>> }
-  claim @causes.size == @state_counts.size and @neighbors.size == @state_counts.size
-  claim every factor, own in @causes {
-    every cause in own { cause < factor }
-  }
+type Graph { state_counts: List<F64>, neighbors: List<Set<Size>> }
+  claim @neighbors.size == @state_counts.size
   claim every around in @neighbors {
     every other in around { other < @state_counts.size }
   }
@@ -116,39 +111,20 @@ spec fn Graph.has_all(self, group: [Size]) -> Bool {
   every factor in group { factor < @state_counts.size }
 }
 
-fn Graph.of(state_counts: [Size], causes: [List<Size>]) -> Graph {
-  proved require causes.size == state_counts.size
-  proved require every factor, own in causes {
-    every cause in own { cause < factor }
-  }
-
+fn Graph.of(outline: Outline) -> Graph {
   claim never panics
-  claim result.state_counts.size == state_counts.size
+  claim result.state_counts.size == outline.factor_count()
 
   var graph = Graph {
-    state_counts: state_counts.map(count => F64(count)),
-    causes,
-    neighbors: state_counts.map(_ => Set<Size>()),
+    state_counts: outline.state_counts,
+    neighbors: outline.state_counts.map(_ => Set<Size>()),
   }
 
-  for factor, own in causes {
+  for factor, own in outline.causes {
     for (a, b) in graph.missing_links(own + [factor]) { graph.link(a, b) }
   }
 
   graph
-}
-
-fn Graph.entries(self, order: [Size]) -> F64 {
-  proved require @has_all(order)
-
-  workload.count_entries(@state_counts, @causes, order)
-}
-
-fn Graph.plan(self, method: Method, take order: List<Size>) -> Plan {
-  proved require @has_all(order)
-  claim result.order == old order and identical(result.entries, @entries(result.order))
-
-  Plan { method, entries: @entries(order), order }
 }
 
 fn Graph.link(edit self, a: Size, b: Size) {

@@ -4,13 +4,16 @@ import ./model { Model }
 import ./network_file
 import ./two_state { Chances, draw_file, draw_some }
 
-fn shaped(count: Size, states: fn(Size) -> Size, causes: fn(Size) -> List<Size>) -> Graph {
-  Graph.of(List.filled_by(count, at => states(at)), List.filled_by(count, at => causes(at)))
+fn shaped(count: Size, states: fn(Size) -> Size, causes: fn(Size) -> List<Size>) -> Outline {
+  Outline {
+    state_counts: List.filled_by(count, at => F64(states(at))),
+    causes: List.filled_by(count, at => causes(at)),
+  }
 }
 
 const tangle_target = 13
 
-fn tangle(seed: u64) -> Graph {
+fn tangle(seed: u64) -> Outline {
   var sizes = random.new(seed), links = random.new(~seed)
   shaped(
     14,
@@ -58,16 +61,17 @@ test "a cause of many effects goes after them" {
 test "each rule beats the others on some network" {
   rule = each(Rule.all)
   expect any seed in 0..100 {
-    graph = tangle(u64(seed))
-    plan = best_plan(graph, tangle_target)
+    outline = tangle(u64(seed))
+    plan = best_plan(outline, tangle_target)
+    orders = Rule.all.map(other => follow(other, Graph.of(outline), tangle_target))
     plan.method == :greedy(rule)
-      and Rule.all.count(other => follow(other, graph, tangle_target).entries <= plan.entries) == 1
+      and orders.count(order => count_entries(outline, order) <= plan.entries) == 1
   }
 }
 
 test "each choice is the cheapest when the costs are worked out afresh" (seed: u64, rule: Rule) {
-  var graph = tangle(seed)
-  order = follow(rule, graph, tangle_target).order
+  var graph = Graph.of(tangle(seed))
+  order = follow(rule, graph, tangle_target)
   expect order.sorted() == List.filled_by(13, factor => Size(factor))
   for at, factor in order {
     expect order[at..].min_by(other => graph.cost(rule, other)) == factor
@@ -79,7 +83,7 @@ const week_count = 26
 
 // Each factor is caused by itself the week before, and by its `same_week` causes in its own week.
 // `position` says where a week's factor is declared.
-fn season(same_week: [List<Size>], position: fn(Size, Size) -> Size) -> Graph {
+fn season(same_week: [List<Size>], position: fn(Size, Size) -> Size) -> Outline {
   var causes = List.filled(week_count * same_week.size, List<Size>())
   for week in 0..week_count {
     for factor, others in same_week {
@@ -103,7 +107,7 @@ test "however a season is declared, its order is about as good as week by week" 
   by_factor = season(same_week, (week, factor) => factor * week_count + week)
   (asked_week, asked_factor) = (rng.below(week_count), rng.below(per_week))
   target = asked_week * per_week + asked_factor
-  weekly = by_week.entries(declared_order(week_count * per_week, target))
+  weekly = count_entries(by_week, declared_order(week_count * per_week, target))
   expect best_plan(by_week, target).entries <= weekly
   expect best_plan(by_factor, asked_factor * week_count + asked_week).entries <= 10.0 * weekly
 }

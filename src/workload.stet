@@ -1,18 +1,16 @@
-// Forecasts how much compiling in some order will make, from the shapes of the tables alone.
+// Counts how much compiling in some order will make, from the shapes of the tables alone.
+import ./outline { Outline }
 
 // A table's factors. Each is known by the turn on which it's eliminated, and has a count of states.
 type Shape = Map<Size, F64>
 
 // Counts the entries of the network's tables, of their products and of their sums. The compiler
 // writes at most one step for each. It's a float since a bad order's count can outgrow any Int.
-pub fn count_entries(state_counts: [F64], causes: [List<Size>], order: [Size]) -> F64 {
-  proved require causes.size == state_counts.size
-  proved require every factor in order { factor < state_counts.size }
-  proved require every factor, own in causes {
-    every cause in own { cause < factor }
-  }
-
+pub fn count_entries(outline: Outline, order: [Size]) -> F64 {
+  proved require every factor in order { factor < outline.factor_count() }
   claim never panics
+
+  Outline { state_counts, causes } = outline
 
   // The target isn't in the order, and its tables are multiplied on a last turn of their own.
   last_turn = order.size
