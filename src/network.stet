@@ -56,3 +56,13 @@ pub spec fn lists_all_but(order: [Size], count: Int, target: Int) -> Bool {
   (every at, factor in order { factor < count and not order[..at].has(factor) })
     and every factor in 0..count { order.has(factor) == (factor != target) }
 }
+
+// Lists each of `count` factors but the target, in the order that they're declared.
+pub fn all_but(count: Size, target: Size) -> List<Size> {
+  proved require target < count
+  claim lists_all_but(result, count, target) and result.is_sorted()
+
+  var factors = List.filled_by(count, factor => Size(factor))
+  _ = factors.remove(target)
+  factors
+}

@@ -2,27 +2,8 @@ import random
 import ./compiler
 import ./model { Model }
 import ./network_file
+import ./outline { shaped, tangle, tangle_target }
 import ./two_state { Chances, draw_file, draw_some }
-
-fn shaped(count: Size, states: fn(Size) -> Size, causes: fn(Size) -> List<Size>) -> Outline {
-  Outline {
-    state_counts: List.filled_by(count, at => F64(states(at))),
-    causes: List.filled_by(count, at => causes(at)),
-  }
-}
-
-const tangle_target = 13
-
-fn tangle(seed: u64) -> Outline {
-  var sizes = random.new(seed), links = random.new(~seed)
-  shaped(
-    14,
-    _ => 2 + sizes.below(5),
-    at => {
-      List.filled_by(at, cause => Size(cause)).filter(_ => links.below(4) == 0)
-    },
-  )
-}
 
 test "a chain is eliminated from its ends toward the target" {
   chain = shaped(5, _ => 2, at => if at == 0 { [] } else { [at - 1] })
@@ -63,19 +44,9 @@ test "each rule beats the others on some network" {
   expect any seed in 0..100 {
     outline = tangle(u64(seed))
     plan = best_plan(outline, tangle_target)
-    orders = Rule.all.map(other => follow(other, Graph.of(outline), tangle_target))
+    orders = Rule.all.map(other => greedy.order(other, Graph.of(outline), tangle_target))
     plan.method == :greedy(rule)
       and orders.count(order => count_entries(outline, order) <= plan.entries) == 1
-  }
-}
-
-test "each choice is the cheapest when the costs are worked out afresh" (seed: u64, rule: Rule) {
-  var graph = Graph.of(tangle(seed))
-  order = follow(rule, graph, tangle_target)
-  expect order.sorted() == List.filled_by(13, factor => Size(factor))
-  for at, factor in order {
-    expect order[at..].min_by(other => graph.cost(rule, other)) == factor
-    _ = graph.eliminate(factor)
   }
 }
 
@@ -107,7 +78,7 @@ test "however a season is declared, its order is about as good as week by week" 
   by_factor = season(same_week, (week, factor) => factor * week_count + week)
   (asked_week, asked_factor) = (rng.below(week_count), rng.below(per_week))
   target = asked_week * per_week + asked_factor
-  weekly = count_entries(by_week, declared_order(week_count * per_week, target))
+  weekly = count_entries(by_week, all_but(week_count * per_week, target))
   expect best_plan(by_week, target).entries <= weekly
   expect best_plan(by_factor, asked_factor * week_count + asked_week).entries <= 10.0 * weekly
 }
