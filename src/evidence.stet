@@ -31,6 +31,14 @@ pub spec fn Evidence.is_about(self, factors: [Factor]) -> Bool {
   }
 }
 
+// What an officer writes after the `=` for a factor that wasn't observed.
+pub const unknown = "unknown"
+
+// Whether FACTOR=VALUE says that the factor wasn't observed. A state's own name never does.
+pub fn means_unobserved(factor: Factor, value: Str) -> Bool {
+  value == unknown and not factor.states.has(unknown)
+}
+
 // Reads words such as soil=sandy, soil=loam,clay, pests=few:20%,many:80% and pests=unknown.
 pub fn parse_evidence(factors: [Factor], words: [Text]) -> Evidence {
   claim if succeeds { result.is_about(factors) and say(words, factors, result) }
@@ -54,9 +62,7 @@ pub fn parse_evidence(factors: [Factor], words: [Text]) -> Evidence {
     (name, some(rest)) = word.cut('=')
       else fail Mistake { message: "expected FACTOR=STATE, but found `{word}`" }
     factor = find_factor(factors, name)
-
-    // This says nothing, unless it's the name of one of the factor's own states.
-    if rest == "unknown" and not factors[factor].states.has("unknown") { continue }
+    if means_unobserved(factors[factor], rest) { continue }
 
     entries = rest.split(',').list()
     if not rest.has(':') {

@@ -4,7 +4,6 @@ import io
 import system
 import ./compiler
 import ./evidence { parse_evidence }
-import ./factors { Factor }
 import ./lines { Refusal }
 import ./listing
 import ./network_file
@@ -53,7 +52,7 @@ fn compile(source: cli.File, out: cli.File?) -> u8 {
   claim before compiler.compile(network, _) {
     every factor in network.factors {
       every state in factor.states {
-        if state.lower_ascii() == "unknown" { warn_of_state(factor, state) called }
+        if state.lower_ascii() == "unknown" { warn(report.state_warning(factor, state)) called }
       }
     }
   }
@@ -63,10 +62,11 @@ fn compile(source: cli.File, out: cli.File?) -> u8 {
   }
 
   file = read_with(source, network_file.parse)
-  for factor in file.network.factors {
-    for state in factor.states {
-      if state.lower_ascii() == "unknown" { warn_of_state(factor, state) }
-    }
+  warnings = report.state_warnings(file.network.factors)
+  for at, warning in warnings {
+    invariant every given in warnings[..at] { warn(given) called }
+
+    warn(warning)
   }
 
   plan = order.choose(file.network)
@@ -79,12 +79,6 @@ fn compile(source: cli.File, out: cli.File?) -> u8 {
   summary = report.summary(plan, program, byte_count, file.cases)
   if saves_to_stdout { io.print_error(summary.trim_suffix("\n")) } else { print(summary) }
   0
-}
-
-fn warn_of_state(factor: Factor, state: Str) {
-  claim warn called
-
-  warn(report.state_warning(factor, state))
 }
 
 fn warn(warning: Str) {

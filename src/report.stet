@@ -1,4 +1,5 @@
 // What the command prints for people to read.
+import ./evidence { means_unobserved, unknown }
 import ./factors { Factor, Outcome }
 import ./network_file { Case, are_about }
 import ./order { Plan }
@@ -14,17 +15,32 @@ pub fn size_warning(plan: Plan) -> Text? {
     + "so compiling may run out of memory, or make a program that's too large for a phone"
 }
 
-// For a state that's spelled unknown, however it's capitalized. What the word means depends on the
-// whole factor, which may have both `Unknown` and `unknown`.
-pub fn state_warning(factor: Factor, state: Str) -> Text {
-  name = factor.name
-  meaning = if factor.states.has("unknown") {
-    "was observed in its state `unknown`, and not that it wasn't observed"
-  } else {
-    "wasn't observed, and not that it has this state"
+// An officer could mistake a state that's called unknown for the word that says "not observed".
+pub fn state_warnings(factors: [Factor]) -> List<Text> {
+  claim every factor in factors {
+    every state in factor.states {
+      if state.lower_ascii() == "unknown" { result.has(state_warning(factor, state)) }
+    }
   }
 
-  "{name} has a state called `{state}`, and `{name}=unknown` will mean that {name} {meaning}, "
+  factors.flat_map(factor => {
+    factor.states
+      .filter(state => state.equals_no_case_ascii(unknown))
+      .map(state => state_warning(factor, state))
+  })
+}
+
+// What the word means depends on the whole factor, which may have both `Unknown` and `unknown`.
+// This is public so that main can claim that it prints this very warning.
+pub fn state_warning(factor: Factor, state: Str) -> Text {
+  name = factor.name
+  meaning = if means_unobserved(factor, unknown) {
+    "wasn't observed, and not that it has this state"
+  } else {
+    "was observed in its state `{unknown}`, and not that it wasn't observed"
+  }
+
+  "{name} has a state called `{state}`, and `{name}={unknown}` will mean that {name} {meaning}, "
     + "so consider renaming the state"
 }
 
