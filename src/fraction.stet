@@ -47,7 +47,7 @@ pub fn Fraction.add(self, other: Fraction) -> Fraction {
 }
 
 // Returns the least multiple of `scale` that gives a whole number when the fraction multiplies it.
-pub fn Fraction.common_denominator(self, scale: Nat) -> Nat {
+pub fn Fraction.extend_scale(self, scale: Nat) -> Nat {
   proved require scale.value() > 0
   claim result.value() > 0
   claim result.value() % scale.value() == 0 and result.value() % @denominator.value() == 0

@@ -67,11 +67,6 @@ pub fn common_denominator(chances: [Fraction]) -> Nat {
   claim result.value() > 0 and makes_whole(result.value(), chances)
 
   var scale = Nat.from_u64(1)
-  for chance in chances {
-    larger = chance.common_denominator(scale)
-
-    scale = larger
-  }
-
+  for chance in chances { scale = chance.extend_scale(scale) }
   scale
 }
