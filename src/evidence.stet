@@ -43,14 +43,6 @@ pub fn means_unobserved(factor: Factor, value: Str) -> Bool {
 pub fn parse_evidence(factors: [Factor], words: [Text]) -> Evidence {
   claim if succeeds { result.is_about(factors) and say(words, factors, result) }
 
-  // Any of a factor's states can be observed, alone or in a list, and any factor can be unknown.
-  claim if have_distinct_names(factors) and every word in words {
-    is_unknown(word, factors)
-      or any observation: Observation { is_list(word, factors, observation) }
-  } {
-    succeeds
-  }
-
   // Each word is accepted or refused by itself, unless it's a second forecast.
   claim if have_distinct_names(factors) { succeeds == are_accepted(words, factors) }
 

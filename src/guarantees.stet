@@ -22,7 +22,7 @@ import ./scaling { full_scale, stand_for, sum_of_worlds, table_weight, weight, w
 import ./shifting
 import ./sums
 import ./tables { Row, Table }
-import ./wording { includes, is_unknown }
+import ./wording { includes, is_list, is_unknown }
 
 // Each chance is exactly P(state and observations) / P(observations), in any elimination order. P
 // is the chance that the tables give, once any forecasts have shifted it.
@@ -344,6 +344,17 @@ pub proof fn unknown_changes_nothing(
     same_readings_are_alike(network, a, b)
     alike_answer_alike(network, order, a, b)
   }
+}
+
+// Any of a factor's states can be observed, alone or in a list, and any factor can be unknown.
+pub proof fn observations_are_accepted(factors: [Factor], words: [Text]) {
+  require have_distinct_names(factors)
+  require every word in words {
+    is_unknown(word, factors)
+      or any observation: Observation { is_list(word, factors, observation) }
+  }
+
+  claim not parse_evidence(factors, words) fails
 }
 
 // No word is accepted with a misspelled factor or state. Only a lone `unknown` needn't be a state.
