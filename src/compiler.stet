@@ -31,7 +31,7 @@ pub fn compile(network: Network, order: [Size]) -> Program {
   var potentials = first_potentials(edit builder, network)
   for at, factor in order {
     // The potentials' product is a world's weight, summed over the factors that are gone.
-    invariant stand_for(potentials, builder, network, order[..at])
+    invariant make_partial_sum(potentials, builder, network, order[..at])
 
     // Nothing depends on a factor that's gone, so at the end only the target is left.
     invariant every gone in order[..at] { not any_splits_on(potentials, gone) }
@@ -74,7 +74,7 @@ fn first_potentials(edit builder: Builder, network: Network) -> List<Potential> 
   proved require builder.factors == network.factors
   claim never panics except ["deep recursion"]
   claim builder.factors == network.factors and all_belong(result, builder)
-  claim stand_for(result, builder, network, [])
+  claim make_partial_sum(result, builder, network, [])
 
   var potentials = List<Potential>()
   for factor in 0..network.factors.size {

@@ -18,7 +18,7 @@ import ./meaning {
 import ./network { Network }
 import ./program { Answer, Program }
 import ./ratio { Ratio }
-import ./scaling { full_scale, stand_for, sum_of_worlds, table_weight, weight, world_weight }
+import ./scaling { full_scale, match_shifts, sum_of_worlds, table_weight, weight, world_weight }
 import ./shifting
 import ./sums
 import ./tables { Row, Table }
@@ -110,7 +110,7 @@ pub proof fn unobserved_is_summed_under_forecasts(
   if compile(network, order) returns program and program.answer(evidence) returns answer {
     shifting.answer_shares_out_shifted_weights(network, program, evidence, answer)
     prove every weightings: Map<Size, Weighting> {
-      if stand_for(weightings, shifts_of(network, evidence.forecasts), network) {
+      if match_shifts(weightings, shifts_of(network, evidence.forecasts), network) {
         is_summed(network, evidence.seen, evidence.forecasts, factor)
       }
     } by {
@@ -212,8 +212,8 @@ pub proof fn forecast_alone_comes_out(
   }
 }
 
-// Listing all of a factor's states changes no answer, whatever else is given.
-pub proof fn listing_every_state_changes_nothing(
+// A list of all of a factor's states changes no answer, whatever else is given.
+pub proof fn list_of_every_state_changes_nothing(
   network: Network,
   order: [Size],
   before: Evidence,

@@ -79,7 +79,11 @@ pub spec fn unscaled(network: Network, weightings: Map<Size, Weighting>, part: I
 }
 
 // Each state's weight, over its weighting's scale, is its shift.
-pub spec fn stand_for(weightings: Map<Size, Weighting>, shifts: Shifts, network: Network) -> Bool {
+pub spec fn match_shifts(
+  weightings: Map<Size, Weighting>,
+  shifts: Shifts,
+  network: Network,
+) -> Bool {
   every factor in 0..network.factors.size {
     every state in 0..state_count(network, factor) {
       shifts.at(factor, state).equals(Ratio {
@@ -91,7 +95,7 @@ pub spec fn stand_for(weightings: Map<Size, Weighting>, shifts: Shifts, network:
 }
 
 pub proof fn weight_is_scaled_chance(network: Network, inputs: Inputs, shifts: Shifts) {
-  require stand_for(inputs.weightings, shifts, network)
+  require match_shifts(inputs.weightings, shifts, network)
   claim shifted_chance(network, inputs.seen, shifts)
     .equals(unscaled(network, inputs.weightings, weight(network, inputs)))
 
@@ -115,7 +119,7 @@ pub proof fn products_agree(
   count: Int,
 ) {
   require count <= network.tables.size, world.fits(network)
-  require stand_for(inputs.weightings, shifts, network)
+  require match_shifts(inputs.weightings, shifts, network)
   claim world_chance(network, inputs.seen, shifts, world, count).equals(Ratio {
     part: world_weight(network, inputs, world, count),
     whole: full_scale(network, inputs.weightings, count),
@@ -147,7 +151,7 @@ pub proof fn products_agree(
 
 proof fn sums_agree(network: Network, inputs: Inputs, shifts: Shifts, world: World, count: Int) {
   require count <= network.tables.size, world.fits(network)
-  require stand_for(inputs.weightings, shifts, network)
+  require match_shifts(inputs.weightings, shifts, network)
   claim sum_of_chances(network, inputs.seen, shifts, world, count)
     .equals(unscaled(network, inputs.weightings, sum_of_worlds(network, inputs, world, count)))
 

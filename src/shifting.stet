@@ -7,7 +7,7 @@ import ./meaning { defies_tables, no_shifts, shift, shifts_of, state_count, usua
 import ./network { Network }
 import ./program { Answer, Program }
 import ./ratio { Ratio }
-import ./scaling { scale_of, stand_for, weight, weights_by_state }
+import ./scaling { scale_of, match_shifts, weight, weights_by_state }
 import ./sums
 import ./tables { Row }
 
@@ -30,7 +30,7 @@ pub proof fn answer_shares_out_shifted_weights(
     answer is :impossible
   } else {
     any weightings: Map<Size, Weighting> {
-      stand_for(weightings, shifts_of(network, evidence.forecasts), network)
+      match_shifts(weightings, shifts_of(network, evidence.forecasts), network)
         and answer.shares_out(
           weights_by_state(network, Inputs { seen: evidence.seen, weightings }, network.target)
         )
@@ -48,7 +48,7 @@ pub proof fn answer_shares_out_shifted_weights(
 
   prove every weightings: Map<Size, Weighting> {
     if program.is_weighted(weightings, forecasts) {
-      stand_for(weightings, shifts_of(network, forecasts), network)
+      match_shifts(weightings, shifts_of(network, forecasts), network)
     }
   } by {
     weightings_are_shifts(network, program, weightings, forecasts)
@@ -96,7 +96,7 @@ proof fn weightings_are_shifts(
   forecasts: Map<Size, Row>,
 ) {
   require computes(program, network), program.is_weighted(weightings, forecasts)
-  claim stand_for(weightings, shifts_of(network, forecasts), network)
+  claim match_shifts(weightings, shifts_of(network, forecasts), network)
 
   prove every factor in 0..network.factors.size {
     every state in 0..state_count(network, factor) {

@@ -25,7 +25,7 @@ spec fn are_among(few: [Potential], all: [Potential]) -> Bool {
   }
 }
 
-spec fn stand_for(
+spec fn make_partial_sum(
   potentials: [Potential],
   builder: Builder,
   network: Network,
@@ -65,7 +65,7 @@ proof fn nothing_is_gone(potentials: [Potential], builder: Builder, network: Net
     weigh_factors(potentials, builder, network, world, network.factors.size)
   }
 
-  claim stand_for(potentials, builder, network, [])
+  claim make_partial_sum(potentials, builder, network, [])
 }
 
 spec fn is_split(all: [Potential], left: [Potential], right: [Potential]) -> Bool {
@@ -190,12 +190,12 @@ proof fn elimination_is_sound(
   builder: Builder,
 ) {
   require factor < network.factors.size, not gone.has(factor), builder.extends(earlier)
-  require stand_for(before, earlier, network, gone)
+  require make_partial_sum(before, earlier, network, gone)
   require every world: World {
     eliminates(builder, before, factor, state_count(network, factor), after, world)
   }
 
-  claim stand_for(after, builder, network, gone + [factor])
+  claim make_partial_sum(after, builder, network, gone + [factor])
 
   prove every world: World {
     if world.fits(network) {
@@ -234,7 +234,7 @@ proof fn outputs_are_weights(
   whole: Program,
   inputs: Inputs,
 ) {
-  require network.is_elimination_order(order), stand_for(remaining, builder, network, order)
+  require network.is_elimination_order(order), make_partial_sum(remaining, builder, network, order)
   require multiplies(builder, remaining, last, []),
     lists_registers(whole.outputs, last, network.target)
   require whole.steps == builder.steps, whole.outputs.size == state_count(network, network.target)

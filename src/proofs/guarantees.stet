@@ -11,7 +11,7 @@ spec fn explain(
 ) -> Bool {
   inputs = Inputs { seen: evidence.seen, weightings }
   not defies_tables(network, evidence.forecasts)
-    and stand_for(weightings, shifts_of(network, evidence.forecasts), network)
+    and match_shifts(weightings, shifts_of(network, evidence.forecasts), network)
     and answer.shares_out(scaling.weights_by_state(network, inputs, network.target))
 }
 
@@ -58,7 +58,7 @@ proof fn weights_are_summed(
   factor: Size,
 ) {
   require factor < network.factors.size
-  require stand_for(weightings, shifts_of(network, forecasts), network)
+  require match_shifts(weightings, shifts_of(network, forecasts), network)
   claim is_summed(network, seen, forecasts, factor)
 
   inputs = Inputs { seen, weightings }
@@ -96,7 +96,7 @@ proof fn weight_is_zero_only_then(
 ) {
   require every observation in evidence.seen { observation.factor < network.factors.size }
   require evidence.is_about(network.factors)
-  require stand_for(weightings, shifts_of(network, evidence.forecasts), network)
+  require match_shifts(weightings, shifts_of(network, evidence.forecasts), network)
 
   spec inputs = Inputs { seen: evidence.seen, weightings }
   claim (weight(network, inputs) == 0)
@@ -142,7 +142,7 @@ proof fn no_forecast_is_lost(
   factor: Size,
   state: Size,
 ) {
-  require stand_for(weightings, shifts_of(network, forecasts), network)
+  require match_shifts(weightings, shifts_of(network, forecasts), network)
   require factor < network.factors.size, state < state_count(network, factor)
   claim (state_weight(weightings, factor, state) > 0)
     == is_forecast_to_happen(forecasts, factor, state)
