@@ -154,7 +154,7 @@ program is 0.9 MB, but its exact answer is 9.6 MB long, and takes 17 s on a desk
 
 ## What's proved
 
-src/meaning.stet defines an answer: multiply the tables' fractions for each combination of states,
+src/spec/meaning.stet defines an answer: multiply the tables' fractions for each combination of states,
 multiply by what each forecast makes of it, and add up those that the observations and lists allow.
 src/guarantees.stet has the main claims.
 
@@ -186,7 +186,7 @@ a network file or a command line is only tested, and so is printing the answer.
 
 **Saved programs:**
 
-- A program's text is exactly in the format above, which src/layout.stet spells out.
+- A program's text is exactly in the format above, which src/spec/layout.stet spells out.
 - The reader that `run` uses always accepts that text, and gets the same program back, so it gives
   the same answers.
 - That reader refuses the text if any one byte is changed, or if it's cut short anywhere. It accepts

@@ -6,14 +6,14 @@ import big { Nat }
 import ./builder { Builder }
 import ./factors { Outcome }
 import ./inputs { Inputs }
-import ./meaning { World, first_world, state_count, states_of }
 import ./network { Network }
 import ./potential { Potential, combine, list_registers, lists_registers, sum_out, sums_out }
 import ./program { Program }
 import ./prune { prune }
-import ./scaling { weights_by_state, world_weight }
 import ./steps { Run, run_of }
-import ./sums { PartialSum }
+import ./proofs/sum_lemmas { PartialSum }
+import ./proofs/weight_lemmas { weights_by_state, world_weight }
+import ./spec/meaning { World, first_world, state_count, states_of }
 
 // The order decides the program's size, but not its answers.
 pub fn compile(network: Network, order: [Size]) -> Program {

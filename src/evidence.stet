@@ -5,7 +5,7 @@ import ./factors { Factor, find_factor, have_distinct_names }
 import ./fraction { Fraction }
 import ./lines { Mistake }
 import ./tables { Row, parse_chance }
-import ./wording { are_entries, are_states, gives_chance, is_entry, is_list, is_unknown, say }
+import ./spec/wording { are_entries, are_states, gives_chance, is_entry, is_list, is_unknown, say }
 
 // The factor is in one of these states.
 pub data Observation { factor: Size, states: List<Size> }

@@ -1,8 +1,8 @@
 // Exact fractions of any size, which are never negative.
 import big { Nat }
 import system
-import ./notation { decimal_value, written_value }
-import ./ratio { Ratio }
+import ./spec/notation { decimal_value, written_value }
+import ./spec/ratio { Ratio }
 
 pub type Fraction { pub readonly numerator: Nat, pub readonly denominator: Nat }
   claim @denominator.value() > 0

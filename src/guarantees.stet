@@ -4,25 +4,27 @@
 // their own claims about when they might not.
 part proofs/guarantees
 
-import ./certainty
 import ./compiler { compile }
 import ./evidence { Evidence, Observation, exactly, parse_evidence, unknown_is_no_obstacle }
 import ./factors { Factor, have_distinct_names }
-import ./forecasting { are_alike }
 import ./inputs { Inputs, Weighting, state_weight }
 import ./listing
-import ./meaning {
+import ./network { Network }
+import ./program { Answer, Program }
+import ./tables { Row, Table }
+import ./proofs/certainty_lemmas
+import ./proofs/comparison_lemmas { are_alike }
+import ./proofs/forecast_lemmas
+import ./proofs/sum_lemmas
+import ./proofs/weight_lemmas {
+  full_scale, match_shifts, sum_of_worlds, table_weight, weight, world_weight,
+}
+import ./spec/meaning {
   World, chance_of, defies_tables, first_world, no_shifts, shift, shifts_of, usual_chance,
   state_count, states_of,
 }
-import ./network { Network }
-import ./program { Answer, Program }
-import ./ratio { Ratio }
-import ./scaling { full_scale, match_shifts, sum_of_worlds, table_weight, weight, world_weight }
-import ./shifting
-import ./sums
-import ./tables { Row, Table }
-import ./wording { includes, is_list, is_unknown }
+import ./spec/ratio { Ratio }
+import ./spec/wording { includes, is_list, is_unknown }
 
 // Each chance is exactly P(state and observations) / P(observations), in any elimination order. P
 // is the chance that the tables give, once any forecasts have shifted it.
@@ -33,7 +35,7 @@ pub proof fn answers_are_exact(network: Network, order: [Size], evidence: Eviden
   }
 
   if compile(network, order) returns program and program.answer(evidence) returns answer {
-    shifting.answer_shares_out_shifted_weights(network, program, evidence, answer)
+    forecast_lemmas.answer_shares_out_shifted_weights(network, program, evidence, answer)
     prove every weightings: Map<Size, Weighting> {
       if explain(weightings, answer, network, evidence) { is_exact(answer, network, evidence) }
     } by {
@@ -108,7 +110,7 @@ pub proof fn unobserved_is_summed_under_forecasts(
   }
 
   if compile(network, order) returns program and program.answer(evidence) returns answer {
-    shifting.answer_shares_out_shifted_weights(network, program, evidence, answer)
+    forecast_lemmas.answer_shares_out_shifted_weights(network, program, evidence, answer)
     prove every weightings: Map<Size, Weighting> {
       if match_shifts(weightings, shifts_of(network, evidence.forecasts), network) {
         is_summed(network, evidence.seen, evidence.forecasts, factor)
@@ -127,8 +129,8 @@ pub proof fn nothing_observed_is_possible(network: Network, order: [Size]) {
     answer is not :impossible
   }
 
-  certainty.nothing_observed_is_certain(network)
-  scaling.weight_is_scaled_chance(network, Inputs.of([]), shifts_of(network, Map()))
+  certainty_lemmas.nothing_observed_is_certain(network)
+  weight_lemmas.weight_is_scaled_chance(network, Inputs.of([]), shifts_of(network, Map()))
   answers_are_exact(network, order, Evidence {})
 }
 
@@ -144,13 +146,13 @@ pub proof fn impossible_when_no_world_fits(network: Network, order: [Size], evid
   }
 
   if compile(network, order) returns program and program.answer(evidence) returns answer {
-    shifting.answer_shares_out_shifted_weights(network, program, evidence, answer)
+    forecast_lemmas.answer_shares_out_shifted_weights(network, program, evidence, answer)
     prove every weightings: Map<Size, Weighting> {
       if explain(weightings, answer, network, evidence) {
         (answer is :impossible) == not is_possible
       }
     } by {
-      sums.every_state_is_summed(
+      sum_lemmas.every_state_is_summed(
         network,
         Inputs { seen: evidence.seen, weightings },
         network.target,
@@ -193,7 +195,7 @@ pub proof fn forecast_alone_comes_out(
     prove every state, given in forecasts[factor].chances {
       chance_of(network, [exactly(factor, state)], forecasts).equals(given.ratio())
     } by {
-      forecasting.state_gets_its_forecast(network, forecasts, factor, state)
+      comparison_lemmas.state_gets_its_forecast(network, forecasts, factor, state)
     }
 
     forecast_totals_one(network, forecasts, factor)
@@ -235,7 +237,7 @@ pub proof fn list_of_every_state_changes_nothing(
         shift(network, before.forecasts, factor, state).whole > 0
       }
     } by {
-      forecasting.shifts_are_numbers(network, before.forecasts, factor, state)
+      comparison_lemmas.shifts_are_numbers(network, before.forecasts, factor, state)
     }
   }
 
@@ -275,7 +277,7 @@ pub proof fn usual_forecast_changes_nothing(
         shift(network, before.forecasts, other, state).whole > 0
       }
     } by {
-      forecasting.shifts_are_numbers(network, before.forecasts, other, state)
+      comparison_lemmas.shifts_are_numbers(network, before.forecasts, other, state)
     }
   }
 

@@ -4,8 +4,8 @@ import big { Nat }
 import ./evidence { Observation, allows, exactly }
 import ./factors { Factor }
 import ./fraction { Fraction }
-import ./ratio { Ratio }
 import ./tables { Row, common_denominator }
+import ./spec/ratio { Ratio }
 
 // A number for each of a factor's states, which stands for that number divided by `scale`. As with
 // a table's, the scale cancels when one weight is divided by another.

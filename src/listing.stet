@@ -5,13 +5,13 @@ import codec
 import crc
 import ./factors { Factor, Outcome, find_factor, have_distinct_names, parse_factor, parse_outcome }
 import ./fraction { parse_whole }
-import ./layout {
-  checksum_line, covered_text, factor_line, factor_lines, is_intact, output_line, output_words,
-  register_word, right_side, step_line, step_lines, text_of,
-}
 import ./lines { Line, Mistake, Refusal, content_lines, cut_word, ended, is_plain, is_word }
 import ./program { Program }
 import ./steps { Operator, Register, Step }
+import ./spec/layout {
+  checksum_line, covered_text, factor_line, factor_lines, is_intact, output_line, output_words,
+  register_word, right_side, step_line, step_lines, text_of,
+}
 
 const heading = "croprisk program 2"
 const heading_without_checksum = "croprisk program 1"

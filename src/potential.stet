@@ -5,10 +5,10 @@ part proofs/potential
 import big { Nat }
 import ./builder { Builder }
 import ./factors { Factor }
-import ./meaning { World }
 import ./network { Network, is_label }
-import ./scaling { table_weight }
 import ./steps { Operator, Register, Run }
+import ./proofs/weight_lemmas { table_weight }
+import ./spec/meaning { World }
 
 pub type Potential = leaf(Register) | split(factor: Size, branches: List<Potential>)
 

@@ -4,9 +4,9 @@ import ./evidence { Evidence, Observation, exactly }
 import ./factors { Factor }
 import ./fraction { Fraction }
 import ./inputs { Inputs, Weighting, defies, total, weigh_every_state }
-import ./ratio
 import ./steps { Register, Step, evaluate, run_of }
 import ./tables { Row, totals_one }
+import ./spec/ratio
 
 // There's an output for each state of the target, which holds that state's weight.
 pub data Program { factors: List<Factor>, target: Size, steps: List<Step>, outputs: List<Register> }

@@ -3,7 +3,7 @@
 import big { Nat }
 import ./fraction { Fraction }
 import ./lines { Mistake }
-import ./ratio { Ratio }
+import ./spec/ratio { Ratio }
 
 pub spec fn school_sum(chances: [Fraction]) -> Ratio {
   claim result.whole > 0 and result == Ratio.total(chances.map(chance => chance.ratio()))

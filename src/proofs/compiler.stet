@@ -216,7 +216,7 @@ proof fn elimination_is_sound(
       }
     } by {
       sum = PartialSum { network, inputs: run.inputs, gone }
-      sums.one_more_gone(sum, factor, world)
+      sum_lemmas.one_more_gone(sum, factor, world)
       prove every state in states_of(network, factor) {
         product(before, run, world.with_state(factor, state))
           == sum.at(world.with_state(factor, state))
@@ -243,10 +243,10 @@ proof fn outputs_are_weights(
   run = run_of(whole.steps, inputs)
   sum = PartialSum { network, inputs, gone: order }
   prove every state, output in whole.outputs {
-    run.value(output) == scaling.weight(network, inputs.seeing(network.target, state))
+    run.value(output) == weight_lemmas.weight(network, inputs.seeing(network.target, state))
   } by {
     world = first_world(network).with_state(network.target, state)
     prove world.fits(network)
-    sums.last_factor_observed(sum, Outcome { factor: network.target, state })
+    sum_lemmas.last_factor_observed(sum, Outcome { factor: network.target, state })
   }
 }

@@ -12,7 +12,7 @@ spec fn explain(
   inputs = Inputs { seen: evidence.seen, weightings }
   not defies_tables(network, evidence.forecasts)
     and match_shifts(weightings, shifts_of(network, evidence.forecasts), network)
-    and answer.shares_out(scaling.weights_by_state(network, inputs, network.target))
+    and answer.shares_out(weight_lemmas.weights_by_state(network, inputs, network.target))
 }
 
 proof fn shares_are_exact(
@@ -27,8 +27,8 @@ proof fn shares_are_exact(
   (seen, forecasts) = (evidence.seen, evidence.forecasts)
   inputs = Inputs { seen, weightings }
   below = chance_of(network, seen, forecasts)
-  sums.every_state_is_summed(network, inputs, network.target)
-  scaling.weight_is_scaled_chance(network, inputs, shifts_of(network, forecasts))
+  sum_lemmas.every_state_is_summed(network, inputs, network.target)
+  weight_lemmas.weight_is_scaled_chance(network, inputs, shifts_of(network, forecasts))
   if answer is :chances(chances) {
     prove every state, chance in chances {
       outcome = exactly(network.target, state)
@@ -37,7 +37,7 @@ proof fn shares_are_exact(
       both = inputs.seeing(network.target, state)
       share = Ratio { part: weight(network, both), whole: weight(network, inputs) }
       above = chance_of(network, both.seen, forecasts)
-      scaling.weight_is_scaled_chance(network, both, shifts_of(network, forecasts))
+      weight_lemmas.weight_is_scaled_chance(network, both, shifts_of(network, forecasts))
       ratio.common_whole_cancels(
         above,
         below,
@@ -64,13 +64,13 @@ proof fn weights_are_summed(
   inputs = Inputs { seen, weightings }
   by_state = states_of(network, factor)
     .map(state => chance_of(network, seen + [exactly(factor, state)], forecasts))
-  weights = scaling.weights_by_state(network, inputs, factor)
-  sums.every_state_is_summed(network, inputs, factor)
-  scaling.weight_is_scaled_chance(network, inputs, shifts_of(network, forecasts))
+  weights = weight_lemmas.weights_by_state(network, inputs, factor)
+  sum_lemmas.every_state_is_summed(network, inputs, factor)
+  weight_lemmas.weight_is_scaled_chance(network, inputs, shifts_of(network, forecasts))
   prove every at, term in by_state {
-    term.equals(scaling.unscaled(network, weightings, weights[at]))
+    term.equals(weight_lemmas.unscaled(network, weightings, weights[at]))
   } by {
-    scaling.weight_is_scaled_chance(
+    weight_lemmas.weight_is_scaled_chance(
       network,
       inputs.seeing(factor, at),
       shifts_of(network, forecasts),
@@ -85,7 +85,7 @@ proof fn weights_are_summed(
   ratio.equals_both(
     chance_of(network, seen, forecasts),
     Ratio.total(by_state),
-    scaling.unscaled(network, weightings, weights.sum()),
+    weight_lemmas.unscaled(network, weightings, weights.sum()),
   )
 }
 
@@ -122,7 +122,7 @@ proof fn weight_is_zero_only_then(
       world_weight(network, inputs, world, count) <= weight(network, inputs)
     }
   } by {
-    sums.each_world_counts(network, inputs, world, first_world(network), count)
+    sum_lemmas.each_world_counts(network, inputs, world, first_world(network), count)
   }
 
   if not any world: World { could_happen(network, evidence, world) } {
@@ -147,7 +147,7 @@ proof fn no_forecast_is_lost(
   claim (state_weight(weightings, factor, state) > 0)
     == is_forecast_to_happen(forecasts, factor, state)
 
-  shifting.usual_chance_is_weight(network, factor, state)
+  forecast_lemmas.usual_chance_is_weight(network, factor, state)
   prove shift(network, forecasts, factor, state)
     .equals(shifts_of(network, forecasts).at(factor, state))
 }
@@ -241,10 +241,10 @@ proof fn exact_answers_are_same(
 
   (all_a, all_b) =
     (chance_of(network, a.seen, a.forecasts), chance_of(network, b.seen, b.forecasts))
-  forecasting.alike_have_one_chance(network, a, b, [])
+  comparison_lemmas.alike_have_one_chance(network, a, b, [])
   prove all_a.equals(all_b)
   first = exactly(network.target, 0)
-  forecasting.alike_have_one_chance(network, a, b, [first])
+  comparison_lemmas.alike_have_one_chance(network, a, b, [first])
   if one is :chances(chances) {
     ratio.divisor_is_positive(
       chances[0].ratio(),
@@ -268,7 +268,7 @@ proof fn exact_answers_are_same(
       part_b = chance_of(network, b.seen + [outcome], b.forecasts)
 
       // The parts are equal, as the wholes are, and so their quotients are.
-      forecasting.alike_have_one_chance(network, a, b, [outcome])
+      comparison_lemmas.alike_have_one_chance(network, a, b, [outcome])
       ratio.over_of_equals(part_a, all_a, part_b, all_b)
       ratio.equals_both(chance.ratio(), part_b.over(all_b), part_a.over(all_a))
     }
@@ -288,7 +288,7 @@ proof fn same_readings_are_alike(network: Network, a: Evidence, b: Evidence) {
     }
   } by {
     usual = usual_chance(network, factor, state)
-    shifting.usual_chance_is_weight(network, factor, state)
+    forecast_lemmas.usual_chance_is_weight(network, factor, state)
     if usual.part != 0
         and a.forecasts.get(factor)?.chances.get(state) is some(one)
         and b.forecasts.get(factor)?.chances.get(state) is some(other) {

@@ -1,9 +1,9 @@
 // Facts about sums over worlds. The main one is that the factors can be summed in any order.
-import ./factors { Outcome }
-import ./inputs { Inputs }
-import ./meaning { World, first_world, state_count, states_of }
-import ./network { Network }
-import ./scaling { sum_of_worlds, weight, weights_by_state, world_weight }
+import ../factors { Outcome }
+import ../inputs { Inputs }
+import ../network { Network }
+import ../spec/meaning { World, first_world, state_count, states_of }
+import ./weight_lemmas { sum_of_worlds, weight, weights_by_state, world_weight }
 
 // Leaving a factor unobserved is the same as adding up what each of its states would give.
 pub proof fn every_state_is_summed(network: Network, inputs: Inputs, factor: Size) {

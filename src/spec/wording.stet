@@ -1,10 +1,10 @@
 // What an officer's words say, for claims to use.
-import ./evidence { Evidence, Observation }
-import ./factors { Factor, have_distinct_names }
-import ./fraction { Fraction }
+import ../evidence { Evidence, Observation }
+import ../factors { Factor, have_distinct_names }
+import ../fraction { Fraction }
+import ../tables { Row }
 import ./notation
 import ./ratio
-import ./tables { Row }
 
 // The evidence has all that the words say, and nothing else. Their order plays no part.
 pub spec fn say(words: [Text], factors: [Factor], evidence: Evidence) -> Bool {

@@ -1,13 +1,13 @@
 // The compiler works in whole numbers, and not in the fractions that define an answer. A *weight*
 // is a chance times the scales of the tables and the weightings that it came from, and this proves
 // that nothing is lost.
-import ./inputs { Inputs, Weighting, state_weight, weighting_scale }
-import ./meaning {
+import ../inputs { Inputs, Weighting, state_weight, weighting_scale }
+import ../network { Network }
+import ../tables { Table }
+import ../spec/meaning {
   Shifts, World, first_world, shifted_chance, state_count, states_of, sum_of_chances, world_chance,
 }
-import ./network { Network }
-import ./ratio { Ratio }
-import ./tables { Table }
+import ../spec/ratio { Ratio }
 
 // The chance that a factor's table gives to its state in this world, times the table's scale.
 pub spec fn table_weight(own: Table, factor: Int, world: World) -> Int {

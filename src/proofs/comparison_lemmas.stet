@@ -1,18 +1,18 @@
 // Why a forecast alone comes out as given, and why words that say nothing new change no answer.
 // Both compare two ways of giving each world a chance.
-import ./evidence { Evidence, Observation, allows, exactly }
-import ./factors { Outcome }
-import ./inputs { Inputs }
-import ./meaning {
+import ../evidence { Evidence, Observation, allows, exactly }
+import ../factors { Outcome }
+import ../inputs { Inputs }
+import ../network { Network }
+import ../tables { Row }
+import ../spec/meaning {
   Shifts, World, chance_of, defies_tables, first_world, no_shifts, shift, shifts_of, state_count,
   states_of, sum_of_chances, usual_chance, world_chance,
 }
-import ./network { Network }
-import ./ratio { Ratio }
-import ./scaling { world_weight }
-import ./shifting
-import ./sums { PartialSum }
-import ./tables { Row }
+import ../spec/ratio { Ratio }
+import ./forecast_lemmas
+import ./sum_lemmas { PartialSum }
+import ./weight_lemmas { world_weight }
 
 // Some observations and shifts, which give each world a chance.
 spec data View { seen: List<Observation>, shifts: Shifts }
@@ -102,7 +102,7 @@ pub proof fn shifts_are_numbers(
   require not defies_tables(network, forecasts)
   claim shift(network, forecasts, factor, state).whole > 0
 
-  shifting.usual_chance_is_weight(network, factor, state)
+  forecast_lemmas.usual_chance_is_weight(network, factor, state)
 }
 
 proof fn one_shift_applies(
@@ -195,7 +195,7 @@ proof fn no_chance_stays_none(network: Network, view: View, world: World, count:
 
   if count > 0 {
     no_chance_stays_none(network, view, world, count - 1)
-    scaling.entry_is_exact(network, count - 1, world)
+    weight_lemmas.entry_is_exact(network, count - 1, world)
   }
 }
 
@@ -205,20 +205,20 @@ proof fn its_states_have_a_chance(network: Network, world: World, factor: Size) 
   claim usual_chance(network, factor, world.state(factor)).part > 0
 
   (count, state) = (network.factors.size, world.state(factor))
-  sums.keeps_one_world(
+  sum_lemmas.keeps_one_world(
     PartialSum { network, inputs: Inputs.of([]), gone: [] },
     Outcome { factor, state },
     count,
     world,
   )
-  sums.each_world_counts(
+  sum_lemmas.each_world_counts(
     network,
     Inputs.of([]).seeing(factor, state),
     world,
     first_world(network),
     count,
   )
-  shifting.usual_chance_is_weight(network, factor, state)
+  forecast_lemmas.usual_chance_is_weight(network, factor, state)
 }
 
 proof fn products_are_alike(network: Network, a: View, b: View, world: World, count: Int) {

@@ -1,9 +1,9 @@
 // What a network's tables mean, for claims to use. This is the textbook definition, which visits
 // every world, works in fractions, and knows nothing of elimination or of scales.
-import ./evidence { Observation, allows, exactly }
-import ./network { Network, is_label }
+import ../evidence { Observation, allows, exactly }
+import ../network { Network, is_label }
+import ../tables { Row, Table }
 import ./ratio { Ratio }
-import ./tables { Row, Table }
 
 // One way that things could be: a state for each factor.
 pub spec data World { states: List<Size> }

@@ -1,15 +1,15 @@
 // Why a program can answer a forecast without the tables: it knows each state's usual chance, so
 // the weightings that it makes are the shifts that define an answer.
-import ./certainty
-import ./evidence { Evidence, exactly }
-import ./inputs { Inputs, Weighting, defies, state_weight, weighting_scale }
-import ./meaning { defies_tables, no_shifts, shift, shifts_of, state_count, usual_chance }
-import ./network { Network }
-import ./program { Answer, Program }
-import ./ratio { Ratio }
-import ./scaling { scale_of, match_shifts, weight, weights_by_state }
-import ./sums
-import ./tables { Row }
+import ../evidence { Evidence, exactly }
+import ../inputs { Inputs, Weighting, defies, state_weight, weighting_scale }
+import ../network { Network }
+import ../program { Answer, Program }
+import ../tables { Row }
+import ../spec/meaning { defies_tables, no_shifts, shift, shifts_of, state_count, usual_chance }
+import ../spec/ratio { Ratio }
+import ./certainty_lemmas
+import ./sum_lemmas
+import ./weight_lemmas { scale_of, match_shifts, weight, weights_by_state }
 
 // This is what `compile` claims.
 pub spec fn computes(program: Program, network: Network) -> Bool {
@@ -61,7 +61,7 @@ pub proof fn usual_chance_is_weight(network: Network, factor: Size, state: Size)
     whole: scale_of(network, network.factors.size),
   })
 
-  scaling.weight_is_scaled_chance(network, Inputs.of([exactly(factor, state)]), no_shifts())
+  weight_lemmas.weight_is_scaled_chance(network, Inputs.of([exactly(factor, state)]), no_shifts())
 }
 
 proof fn program_knows_usual_chances(network: Network, program: Program, factor: Size) {
@@ -76,12 +76,12 @@ proof fn program_knows_usual_chances(network: Network, program: Program, factor:
   prove every state, part in usual {
     part == weight(network, Inputs.of([]).seeing(factor, state))
   } by {
-    sums.every_state_is_summed(network, Inputs.of([exactly(factor, state)]), network.target)
+    sum_lemmas.every_state_is_summed(network, Inputs.of([exactly(factor, state)]), network.target)
   }
 
   prove usual == weights_by_state(network, Inputs.of([]), factor)
-  sums.every_state_is_summed(network, Inputs.of([]), factor)
-  certainty.nothing_observed_is_certain(network)
+  sum_lemmas.every_state_is_summed(network, Inputs.of([]), factor)
+  certainty_lemmas.nothing_observed_is_certain(network)
   prove every state, part in usual {
     usual_chance(network, factor, state).equals(Ratio { part, whole: usual.sum() })
   } by {

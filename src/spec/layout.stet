@@ -2,10 +2,10 @@
 // its own keywords and signs, so that a slip which the writer and the reader share is still caught.
 import codec
 import crc
-import ./factors { Factor }
-import ./lines { ended }
-import ./program { Program }
-import ./steps { Register, Step }
+import ../factors { Factor }
+import ../lines { ended }
+import ../program { Program }
+import ../steps { Register, Step }
 
 pub spec fn text_of(program: Program) -> [u8] {
   covered_text(program) + checksum_line(covered_text(program)) + "\n"

@@ -1,19 +1,19 @@
 // Why the chances of all the worlds total one. No table depends on the last factor but its own, so
 // summing that factor leaves a whole row, which totals one. The one before it goes next, and so on.
-import ./inputs { Inputs }
-import ./meaning { World, first_world, states_of }
-import ./network { Network }
-import ./ratio { Ratio }
-import ./scaling { scale_of, table_weight, weight, world_weight }
-import ./sums { PartialSum }
-import ./tables { school_sum }
+import ../inputs { Inputs }
+import ../network { Network }
+import ../tables { school_sum }
+import ../spec/meaning { World, first_world, states_of }
+import ../spec/ratio { Ratio }
+import ./sum_lemmas { PartialSum }
+import ./weight_lemmas { scale_of, table_weight, weight, world_weight }
 
 pub proof fn nothing_observed_is_certain(network: Network) {
   claim weight(network, Inputs.of([])) == scale_of(network, network.factors.size)
 
   sum = summed_from(network, 0)
   later_factors_cancel(network, 0, first_world(network))
-  sums.all_gone(sum, network.factors.size, first_world(network))
+  sum_lemmas.all_gone(sum, network.factors.size, first_world(network))
 }
 
 // The sum over the factors from `first` on, with nothing observed.
@@ -47,11 +47,11 @@ proof fn later_factors_cancel(network: Network, first: Int, world: World) {
 
   if first == network.factors.size {
     prove summed_from(network, first).gone.size == 0
-    sums.none_gone(summed_from(network, first), first, world)
+    sum_lemmas.none_gone(summed_from(network, first), first, world)
   } else {
     (own, later) = (network.tables[first], summed_from(network, first + 1))
     others = world_weight(network, Inputs.of([]), world, first) * scale_from(network, first + 1)
-    sums.one_more_gone(later, first, world)
+    sum_lemmas.one_more_gone(later, first, world)
     prove every state in states_of(network, first) {
       next = world.with_state(first, state)
       later.at(next) == others * table_weight(own, first, next)
@@ -106,7 +106,7 @@ proof fn row_totals_scale(network: Network, factor: Int, world: World) {
   } by {
     next = world.with_state(factor, states[at])
     prove next.row_label(own) == world.row_label(own)
-    scaling.entry_is_exact(network, factor, next)
+    weight_lemmas.entry_is_exact(network, factor, next)
   }
 
   ratio.total_over_common_whole(terms, parts, own.scale.value())
