@@ -93,7 +93,25 @@ pub proof fn state_gets_its_forecast(
   )
 }
 
-pub proof fn shifts_are_numbers(
+pub proof fn all_shifts_are_numbers(network: Network, forecasts: Map<Size, Row>) {
+  claim if not defies_tables(network, forecasts) {
+    every factor in 0..network.factors.size {
+      every state in 0..state_count(network, factor) {
+        shift(network, forecasts, factor, state).whole > 0
+      }
+    }
+  } by {
+    prove every factor in 0..network.factors.size {
+      every state in 0..state_count(network, factor) {
+        shift(network, forecasts, factor, state).whole > 0
+      }
+    } by {
+      shifts_are_numbers(network, forecasts, factor, state)
+    }
+  }
+}
+
+proof fn shifts_are_numbers(
   network: Network,
   forecasts: Map<Size, Row>,
   factor: Size,

@@ -1,33 +1,42 @@
 // What a user can rely on, from a network's tables to the answer. Nothing here runs.
 //
+// In each guarantee, the `require` lines say when it applies, and the `claim` is the promise. What
+// follows those only points the prover to the reasons, which are in src/proofs/.
+//
 // These cover the calls that return. `compile`, `Program.answer` and the functions in listing have
 // their own claims about when they might not.
-part proofs/guarantees
-
-import ./compiler { compile }
-import ./evidence { Evidence, Observation, exactly, parse_evidence, unknown_is_no_obstacle }
-import ./factors { Factor, have_distinct_names }
-import ./inputs { Inputs, Weighting, state_weight }
-import ./listing
-import ./network { Network }
-import ./program { Answer, Program }
-import ./tables { Row, Table }
-import ./proofs/certainty_lemmas
-import ./proofs/comparison_lemmas { are_alike }
-import ./proofs/forecast_lemmas
-import ./proofs/sum_lemmas
-import ./proofs/weight_lemmas {
-  full_scale, match_shifts, sum_of_worlds, table_weight, weight, world_weight,
+import ../compiler { compile }
+import ../evidence { Evidence, Observation, exactly, parse_evidence, unknown_is_no_obstacle }
+import ../factors { Factor, have_distinct_names }
+import ../inputs { Inputs }
+import ../listing
+import ../network { Network }
+import ../program { Answer, Program }
+import ../tables { Row, Table }
+import ../proofs/answer_lemmas
+import ../proofs/certainty_lemmas
+import ../proofs/comparison_lemmas
+import ../proofs/weight_lemmas
+import ./meaning {
+  World, chance_of, defies_tables, shifts_of, state_count, states_of, usual_chance,
 }
-import ./spec/meaning {
-  World, chance_of, defies_tables, first_world, no_shifts, shift, shifts_of, usual_chance,
-  state_count, states_of,
-}
-import ./spec/ratio { Ratio }
-import ./spec/wording { includes, is_list, is_unknown }
+import ./ratio { Ratio }
+import ./wording { is_list, is_unknown }
 
-// Each chance is exactly P(state and observations) / P(observations), in any elimination order. P
-// is the chance that the tables give, once any forecasts have shifted it.
+// Each chance is exactly P(state and observations) / P(observations). P is the chance that the
+// tables give, once any forecasts have shifted it, as meaning.stet defines it.
+pub spec fn is_exact(answer: Answer, network: Network, evidence: Evidence) -> Bool {
+  (seen, forecasts) = (evidence.seen, evidence.forecasts)
+  if defies_tables(network, forecasts) { return answer is :impossible }
+  all = chance_of(network, seen, forecasts)
+  :chances(chances) = answer else return all.equals(Ratio.of(0))
+  chances.size == state_count(network, network.target) and every state, chance in chances {
+    outcome = exactly(network.target, state)
+    chance.ratio().equals(chance_of(network, seen + [outcome], forecasts).over(all))
+  }
+}
+
+// Every answer is exact, in any elimination order.
 pub proof fn answers_are_exact(network: Network, order: [Size], evidence: Evidence) {
   require network.is_elimination_order(order), evidence.is_about(network.factors)
   claim if compile(network, order) returns program and program.answer(evidence) returns answer {
@@ -35,12 +44,7 @@ pub proof fn answers_are_exact(network: Network, order: [Size], evidence: Eviden
   }
 
   if compile(network, order) returns program and program.answer(evidence) returns answer {
-    forecast_lemmas.answer_shares_out_shifted_weights(network, program, evidence, answer)
-    prove every weightings: Map<Size, Weighting> {
-      if explain(weightings, answer, network, evidence) { is_exact(answer, network, evidence) }
-    } by {
-      shares_are_exact(answer, network, evidence, weightings)
-    }
+    answer_lemmas.answer_is_exact(network, program, evidence, answer)
   }
 }
 
@@ -88,12 +92,24 @@ pub proof fn cut_program_is_refused(program: Program, file: Str) {
   }
 }
 
+// The observations' chance is the total of their chances with each of the factor's states.
+pub spec fn is_summed(
+  network: Network,
+  seen: [Observation],
+  forecasts: Map<Size, Row>,
+  factor: Size,
+) -> Bool {
+  by_state = states_of(network, factor)
+    .map(state => chance_of(network, seen + [exactly(factor, state)], forecasts))
+  chance_of(network, seen, forecasts).equals(Ratio.total(by_state))
+}
+
 // A factor that wasn't observed is summed over all of its states.
 pub proof fn unobserved_is_summed(network: Network, seen: [Observation], factor: Size) {
   require factor < network.factors.size
   claim is_summed(network, seen, Map(), factor)
 
-  weights_are_summed(network, seen, Map(), Map(), factor)
+  answer_lemmas.weights_are_summed(network, seen, Map(), Map(), factor)
 }
 
 // That's so under any forecasts that get an answer too.
@@ -110,14 +126,7 @@ pub proof fn unobserved_is_summed_under_forecasts(
   }
 
   if compile(network, order) returns program and program.answer(evidence) returns answer {
-    forecast_lemmas.answer_shares_out_shifted_weights(network, program, evidence, answer)
-    prove every weightings: Map<Size, Weighting> {
-      if match_shifts(weightings, shifts_of(network, evidence.forecasts), network) {
-        is_summed(network, evidence.seen, evidence.forecasts, factor)
-      }
-    } by {
-      weights_are_summed(network, evidence.seen, evidence.forecasts, weightings, factor)
-    }
+    answer_lemmas.answered_is_summed(network, program, evidence, answer, factor)
   }
 }
 
@@ -134,6 +143,24 @@ pub proof fn nothing_observed_is_possible(network: Network, order: [Size]) {
   answers_are_exact(network, order, Evidence {})
 }
 
+// The world has all that was observed, and every forecast and every table gives it some chance.
+pub spec fn could_happen(network: Network, evidence: Evidence, world: World) -> Bool {
+  world.fits(network)
+    and (every observation in evidence.seen {
+      observation.states.has(world.state(observation.factor))
+    })
+    and (every factor, forecast in evidence.forecasts {
+      forecast.chances.get(world.state(factor)) is some(chance) and chance.numerator.value() > 0
+    })
+    and every factor, own in network.tables { has_a_chance(own, factor, world) }
+}
+
+pub spec fn has_a_chance(own: Table, factor: Int, world: World) -> Bool {
+  own.rows.get(world.row_label(own)) is some(row)
+    and row.chances.get(world.state(factor)) is some(chance)
+    and chance.numerator.value() > 0
+}
+
 // Nobody is told that a field which could exist is impossible, or given chances for one that can't.
 pub proof fn impossible_when_no_world_fits(network: Network, order: [Size], evidence: Evidence) {
   require network.is_elimination_order(order), evidence.is_about(network.factors)
@@ -146,19 +173,7 @@ pub proof fn impossible_when_no_world_fits(network: Network, order: [Size], evid
   }
 
   if compile(network, order) returns program and program.answer(evidence) returns answer {
-    forecast_lemmas.answer_shares_out_shifted_weights(network, program, evidence, answer)
-    prove every weightings: Map<Size, Weighting> {
-      if explain(weightings, answer, network, evidence) {
-        (answer is :impossible) == not is_possible
-      }
-    } by {
-      sum_lemmas.every_state_is_summed(
-        network,
-        Inputs { seen: evidence.seen, weightings },
-        network.target,
-      )
-      weight_is_zero_only_then(network, evidence, weightings)
-    }
+    answer_lemmas.impossible_only_then(network, program, evidence, answer)
   }
 }
 
@@ -187,31 +202,21 @@ pub proof fn forecast_alone_comes_out(
     }
   }
 
-  answers_are_exact(network, order, evidence)
-  if not defies_tables(network, forecasts)
-      and compile(network, order) returns program
-      and program.answer(evidence) returns answer {
-    unobserved_is_summed_under_forecasts(network, order, evidence, factor)
-    prove every state, given in forecasts[factor].chances {
-      chance_of(network, [exactly(factor, state)], forecasts).equals(given.ratio())
-    } by {
-      comparison_lemmas.state_gets_its_forecast(network, forecasts, factor, state)
-    }
-
-    forecast_totals_one(network, forecasts, factor)
-    if answer is :chances(chances) and factor == network.target {
-      prove every state, given in forecasts[factor].chances {
-        chances[state].ratio().equals(given.ratio())
-      } by {
-        (above, below) = (
-          chance_of(network, [exactly(factor, state)], forecasts),
-          chance_of(network, [], forecasts),
-        )
-        ratio.over_of_equals(above, below, given.ratio(), Ratio.of(1))
-        ratio.equals_both(chances[state].ratio(), given.ratio(), above.over(below))
-      }
+  if compile(network, order) returns program and program.answer(evidence) returns answer {
+    answer_lemmas.answer_is_exact(network, program, evidence, answer)
+    if not defies_tables(network, forecasts) {
+      answer_lemmas.answered_is_summed(network, program, evidence, answer, factor)
+      answer_lemmas.lone_forecast_is_kept(network, evidence, answer, factor)
     }
   }
+}
+
+// Both answers are "impossible", or they have equal chances.
+pub spec fn are_same(a: Answer, b: Answer) -> Bool {
+  :chances(chances) = a else return b is :impossible
+  b is :chances(others)
+    and others.size == chances.size
+    and every state, chance in chances { chance.ratio().equals(others[state].ratio()) }
 }
 
 // A list of all of a factor's states changes no answer, whatever else is given.
@@ -231,17 +236,8 @@ pub proof fn list_of_every_state_changes_nothing(
     are_same(one, other)
   }
 
-  if not defies_tables(network, before.forecasts) {
-    prove every factor in 0..network.factors.size {
-      every state in 0..state_count(network, factor) {
-        shift(network, before.forecasts, factor, state).whole > 0
-      }
-    } by {
-      comparison_lemmas.shifts_are_numbers(network, before.forecasts, factor, state)
-    }
-  }
-
-  alike_answer_alike(network, order, before, after)
+  comparison_lemmas.all_shifts_are_numbers(network, before.forecasts)
+  answer_lemmas.alike_answer_alike(network, order, before, after)
 }
 
 // Nor does forecasting its usual chances.
@@ -271,17 +267,8 @@ pub proof fn usual_forecast_changes_nothing(
 
   prove defies_tables(network, before.forecasts) == defies_tables(network, after.forecasts)
 
-  if not defies_tables(network, before.forecasts) {
-    prove every other in 0..network.factors.size {
-      every state in 0..state_count(network, other) {
-        shift(network, before.forecasts, other, state).whole > 0
-      }
-    } by {
-      comparison_lemmas.shifts_are_numbers(network, before.forecasts, other, state)
-    }
-  }
-
-  alike_answer_alike(network, order, before, after)
+  comparison_lemmas.all_shifts_are_numbers(network, before.forecasts)
+  answer_lemmas.alike_answer_alike(network, order, before, after)
 }
 
 // The same words give the same answer in any order.
@@ -302,10 +289,7 @@ pub proof fn order_of_words_changes_nothing(
 
   if parse_evidence(network.factors, words) returns a
       and parse_evidence(network.factors, reordered) returns b {
-    wording.more_words_say_more(words, reordered, network.factors, a, b)
-    wording.more_words_say_more(reordered, words, network.factors, b, a)
-    same_readings_are_alike(network, a, b)
-    alike_answer_alike(network, order, a, b)
+    answer_lemmas.same_words_answer_alike(network, order, words, reordered, a, b)
   }
 }
 
@@ -338,14 +322,12 @@ pub proof fn unknown_changes_nothing(
     are_same(one, other)
   }
 
-  unknown_is_no_obstacle(words, at, others, network.factors)
   if parse_evidence(network.factors, words) returns a
       and parse_evidence(network.factors, others) returns b {
-    wording.more_words_say_more(words, others, network.factors, a, b)
-    wording.more_words_say_more(others, words, network.factors, b, a)
-    same_readings_are_alike(network, a, b)
-    alike_answer_alike(network, order, a, b)
+    answer_lemmas.same_words_answer_alike(network, order, words, others, a, b)
   }
+
+  unknown_is_no_obstacle(words, at, others, network.factors)
 }
 
 // Any of a factor's states can be observed, alone or in a list, and any factor can be unknown.
@@ -388,51 +370,4 @@ pub proof fn observation_is_never_dropped(
   claim if parse_evidence(factors, words) returns evidence {
     evidence.seen.has(exactly(factor, state))
   }
-}
-
-pub spec fn are_same(a: Answer, b: Answer) -> Bool {
-  :chances(chances) = a else return b is :impossible
-  b is :chances(others)
-    and others.size == chances.size
-    and every state, chance in chances { chance.ratio().equals(others[state].ratio()) }
-}
-
-pub spec fn is_exact(answer: Answer, network: Network, evidence: Evidence) -> Bool {
-  (seen, forecasts) = (evidence.seen, evidence.forecasts)
-  if defies_tables(network, forecasts) { return answer is :impossible }
-  all = chance_of(network, seen, forecasts)
-  :chances(chances) = answer else return all.equals(Ratio.of(0))
-  chances.size == state_count(network, network.target) and every state, chance in chances {
-    outcome = exactly(network.target, state)
-    chance.ratio().equals(chance_of(network, seen + [outcome], forecasts).over(all))
-  }
-}
-
-pub spec fn is_summed(
-  network: Network,
-  seen: [Observation],
-  forecasts: Map<Size, Row>,
-  factor: Size,
-) -> Bool {
-  by_state = states_of(network, factor)
-    .map(state => chance_of(network, seen + [exactly(factor, state)], forecasts))
-  chance_of(network, seen, forecasts).equals(Ratio.total(by_state))
-}
-
-// The world has all that was observed, and every forecast and every table gives it some chance.
-pub spec fn could_happen(network: Network, evidence: Evidence, world: World) -> Bool {
-  world.fits(network)
-    and (every observation in evidence.seen {
-      observation.states.has(world.state(observation.factor))
-    })
-    and (every factor, forecast in evidence.forecasts {
-      forecast.chances.get(world.state(factor)) is some(chance) and chance.numerator.value() > 0
-    })
-    and every factor, own in network.tables { has_a_chance(own, factor, world) }
-}
-
-spec fn has_a_chance(own: Table, factor: Int, world: World) -> Bool {
-  own.rows.get(world.row_label(own)) is some(row)
-    and row.chances.get(world.state(factor)) is some(chance)
-    and chance.numerator.value() > 0
 }

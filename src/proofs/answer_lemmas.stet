@@ -1,6 +1,37 @@
-// Why shares of the weights are chances, and why observations have no weight exactly when no world
-// that has them could happen.
-part of guarantees
+// The reasons behind spec/guarantees.stet: why shares of the weights are chances, why observations
+// have no weight exactly when no world that has them could happen, and why words that are alike get
+// the same answer.
+import ../compiler { compile }
+import ../evidence { Evidence, Observation, exactly }
+import ../inputs { Inputs, Weighting, state_weight }
+import ../network { Network }
+import ../program { Answer, Program }
+import ../tables { Row, Table }
+import ../spec/guarantees { are_same, could_happen, has_a_chance, is_exact, is_summed }
+import ../spec/meaning {
+  World, chance_of, defies_tables, first_world, shift, shifts_of, state_count, states_of,
+  usual_chance,
+}
+import ../spec/ratio { Ratio }
+import ../spec/wording { includes, is_unknown, say }
+import ./comparison_lemmas { are_alike }
+import ./forecast_lemmas { computes }
+import ./sum_lemmas
+import ./weight_lemmas {
+  full_scale, match_shifts, sum_of_worlds, table_weight, weight, world_weight,
+}
+
+// This is what `compile` and `Program.answer` claim between them.
+pub spec fn is_answer(
+  network: Network,
+  program: Program,
+  evidence: Evidence,
+  answer: Answer,
+) -> Bool {
+  computes(program, network)
+    and evidence.is_about(network.factors)
+    and program.gives(evidence, answer)
+}
 
 // The weightings stand for the forecasts, and the answer shares out the weights that they give.
 spec fn explain(
@@ -13,6 +44,23 @@ spec fn explain(
   not defies_tables(network, evidence.forecasts)
     and match_shifts(weightings, shifts_of(network, evidence.forecasts), network)
     and answer.shares_out(weight_lemmas.weights_by_state(network, inputs, network.target))
+}
+
+pub proof fn answer_is_exact(
+  network: Network,
+  program: Program,
+  evidence: Evidence,
+  answer: Answer,
+) {
+  require is_answer(network, program, evidence, answer)
+  claim is_exact(answer, network, evidence)
+
+  forecast_lemmas.answer_shares_out_shifted_weights(network, program, evidence, answer)
+  prove every weightings: Map<Size, Weighting> {
+    if explain(weightings, answer, network, evidence) { is_exact(answer, network, evidence) }
+  } by {
+    shares_are_exact(answer, network, evidence, weightings)
+  }
 }
 
 proof fn shares_are_exact(
@@ -50,7 +98,28 @@ proof fn shares_are_exact(
   }
 }
 
-proof fn weights_are_summed(
+pub proof fn answered_is_summed(
+  network: Network,
+  program: Program,
+  evidence: Evidence,
+  answer: Answer,
+  factor: Size,
+) {
+  require is_answer(network, program, evidence, answer)
+  require factor < network.factors.size, not defies_tables(network, evidence.forecasts)
+  claim is_summed(network, evidence.seen, evidence.forecasts, factor)
+
+  forecast_lemmas.answer_shares_out_shifted_weights(network, program, evidence, answer)
+  prove every weightings: Map<Size, Weighting> {
+    if match_shifts(weightings, shifts_of(network, evidence.forecasts), network) {
+      is_summed(network, evidence.seen, evidence.forecasts, factor)
+    }
+  } by {
+    weights_are_summed(network, evidence.seen, evidence.forecasts, weightings, factor)
+  }
+}
+
+pub proof fn weights_are_summed(
   network: Network,
   seen: [Observation],
   forecasts: Map<Size, Row>,
@@ -87,6 +156,32 @@ proof fn weights_are_summed(
     Ratio.total(by_state),
     weight_lemmas.unscaled(network, weightings, weights.sum()),
   )
+}
+
+pub proof fn impossible_only_then(
+  network: Network,
+  program: Program,
+  evidence: Evidence,
+  answer: Answer,
+) {
+  require is_answer(network, program, evidence, answer)
+  require every observation in evidence.seen { observation.factor < network.factors.size }
+
+  spec is_possible = not defies_tables(network, evidence.forecasts)
+    and any world: World { could_happen(network, evidence, world) }
+  claim (answer is :impossible) == not is_possible
+
+  forecast_lemmas.answer_shares_out_shifted_weights(network, program, evidence, answer)
+  prove every weightings: Map<Size, Weighting> {
+    if explain(weightings, answer, network, evidence) { (answer is :impossible) == not is_possible }
+  } by {
+    sum_lemmas.every_state_is_summed(
+      network,
+      Inputs { seen: evidence.seen, weightings },
+      network.target,
+    )
+    weight_is_zero_only_then(network, evidence, weightings)
+  }
 }
 
 proof fn weight_is_zero_only_then(
@@ -188,6 +283,45 @@ proof fn only_worlds_count(network: Network, inputs: Inputs, start: World, count
   }
 }
 
+pub proof fn lone_forecast_is_kept(
+  network: Network,
+  evidence: Evidence,
+  answer: Answer,
+  factor: Size,
+) {
+  spec forecasts = evidence.forecasts
+
+  require evidence.is_about(network.factors), evidence.seen.size == 0
+  require forecasts.has(factor), every other, _ in forecasts { other == factor }
+  require not defies_tables(network, forecasts)
+  require is_exact(answer, network, evidence), is_summed(network, [], forecasts, factor)
+
+  claim answer is :chances(chances)
+    and chance_of(network, [], forecasts).equals(Ratio.of(1))
+    and every state, given in forecasts[factor].chances {
+      chance_of(network, [exactly(factor, state)], forecasts).equals(given.ratio())
+        and (factor != network.target or chances[state].ratio().equals(given.ratio()))
+    }
+
+  prove every state, given in forecasts[factor].chances {
+    chance_of(network, [exactly(factor, state)], forecasts).equals(given.ratio())
+  } by {
+    comparison_lemmas.state_gets_its_forecast(network, forecasts, factor, state)
+  }
+
+  forecast_totals_one(network, forecasts, factor)
+  if answer is :chances(chances) and factor == network.target {
+    prove every state, given in forecasts[factor].chances {
+      chances[state].ratio().equals(given.ratio())
+    } by {
+      (above, below) =
+        (chance_of(network, [exactly(factor, state)], forecasts), chance_of(network, [], forecasts))
+      ratio.over_of_equals(above, below, given.ratio(), Ratio.of(1))
+      ratio.equals_both(chances[state].ratio(), given.ratio(), above.over(below))
+    }
+  }
+}
+
 proof fn forecast_totals_one(network: Network, forecasts: Map<Size, Row>, factor: Size) {
   require forecasts.has(factor), forecasts[factor].chances.size == state_count(network, factor)
   require is_summed(network, [], forecasts, factor)
@@ -206,7 +340,33 @@ proof fn forecast_totals_one(network: Network, forecasts: Map<Size, Row>, factor
   ratio.equals_both(chance_of(network, [], forecasts), Ratio.of(1), Ratio.total(by_state))
 }
 
-proof fn alike_answer_alike(network: Network, order: [Size], a: Evidence, b: Evidence) {
+// Each list has all of the other's words, apart from any that say a factor wasn't observed.
+pub proof fn same_words_answer_alike(
+  network: Network,
+  order: [Size],
+  words: [Text],
+  others: [Text],
+  a: Evidence,
+  b: Evidence,
+) {
+  require network.is_elimination_order(order)
+  require a.is_about(network.factors), say(words, network.factors, a)
+  require b.is_about(network.factors), say(others, network.factors, b)
+  require every word in words { others.has(word) or is_unknown(word, network.factors) }
+  require every word in others { words.has(word) or is_unknown(word, network.factors) }
+  claim if compile(network, order) returns program
+      and program.answer(a) returns one
+      and program.answer(b) returns other {
+    are_same(one, other)
+  }
+
+  wording.more_words_say_more(words, others, network.factors, a, b)
+  wording.more_words_say_more(others, words, network.factors, b, a)
+  same_readings_are_alike(network, a, b)
+  alike_answer_alike(network, order, a, b)
+}
+
+pub proof fn alike_answer_alike(network: Network, order: [Size], a: Evidence, b: Evidence) {
   require network.is_elimination_order(order),
     a.is_about(network.factors),
     b.is_about(network.factors)
@@ -218,13 +378,12 @@ proof fn alike_answer_alike(network: Network, order: [Size], a: Evidence, b: Evi
     are_same(one, other)
   }
 
-  answers_are_exact(network, order, a)
-  answers_are_exact(network, order, b)
   if compile(network, order) returns program
       and program.answer(a) returns one
-      and program.answer(b) returns other
-      and not defies_tables(network, a.forecasts) {
-    exact_answers_are_same(network, a, b, one, other)
+      and program.answer(b) returns other {
+    answer_is_exact(network, program, a, one)
+    answer_is_exact(network, program, b, other)
+    if not defies_tables(network, a.forecasts) { exact_answers_are_same(network, a, b, one, other) }
   }
 }
 
