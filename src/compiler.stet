@@ -154,11 +154,7 @@ fn multiply_all(edit builder: Builder, take potentials: List<Potential>) -> Pote
   var whole = Potential.leaf(builder.emit(:constant(Nat.from_u64(1))))
   while potentials.find_min_by(one => one.entry_count()) is some(smallest) {
     invariant multiplies(builder, old potentials, whole, potentials)
-    invariant builder.extends(old builder) and whole.belongs_to(builder)
     invariant are_among(potentials, old potentials)
-    invariant every factor: Size {
-      if whole.splits_on(factor) { any_splits_on(old potentials, factor) }
-    }
 
     proof any_can_go_last(potentials, smallest)
     next = potentials.remove(smallest)

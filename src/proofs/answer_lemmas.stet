@@ -360,8 +360,8 @@ pub proof fn same_words_answer_alike(
     are_same(one, other)
   }
 
-  wording.more_words_say_more(words, others, network.factors, a, b)
-  wording.more_words_say_more(others, words, network.factors, b, a)
+  wording.more_words_say_more(words, others, network.factors, a, b)  // b has all that a says,
+  wording.more_words_say_more(others, words, network.factors, b, a)  // and a all that b says.
   same_readings_are_alike(network, a, b)
   alike_answer_alike(network, order, a, b)
 }

@@ -26,9 +26,5 @@ pub proof fn break_begins_line(all: [[u8]], at: Int) {
 
   prove all == [all[0]] + all[1..]
 
-  if at > all[0].size + 1 {
-    break_begins_line(all[1..], at - all[0].size - 1)
-  } else {
-    prove at == all[0].size + 1
-  }
+  if at > all[0].size + 1 { break_begins_line(all[1..], at - all[0].size - 1) }
 }

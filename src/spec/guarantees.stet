@@ -265,8 +265,6 @@ pub proof fn usual_forecast_changes_nothing(
     are_same(one, other)
   }
 
-  prove defies_tables(network, before.forecasts) == defies_tables(network, after.forecasts)
-
   comparison_lemmas.all_shifts_are_numbers(network, before.forecasts)
   answer_lemmas.alike_answer_alike(network, order, before, after)
 }
@@ -322,12 +320,12 @@ pub proof fn unknown_changes_nothing(
     are_same(one, other)
   }
 
+  // This is the reason for the first two claims.
+  unknown_is_no_obstacle(words, at, others, network.factors)
   if parse_evidence(network.factors, words) returns a
       and parse_evidence(network.factors, others) returns b {
     answer_lemmas.same_words_answer_alike(network, order, words, others, a, b)
   }
-
-  unknown_is_no_obstacle(words, at, others, network.factors)
 }
 
 // Any of a factor's states can be observed, alone or in a list, and any factor can be unknown.
