@@ -65,8 +65,15 @@ test "the size is that of the saved file in bytes, whether or not it's saved" wi
 
 test "the example gives what README.md shows" with scenarios {
   with_tool(() => {
-    expect save_program(maize).lines()[1]
-      == "Size: 146 steps (16 inputs, 16 constants, 38 additions, 76 multiplications), 2,665 bytes"
+    expect save_program(maize).lines()[..7] == [
+      "Order (fewest new links): leaves soil rainfall moisture pests",
+      "Size: 146 steps (16 inputs, 16 constants, 38 additions, 76 multiplications), 2,665 bytes",
+      "",
+      "Case nothing known: nothing observed",
+      "  yield=poor   32.1%  241/750",
+      "  yield=fair   31.9%  6131/19200",
+      "  yield=good   35.9%  11499/32000",
+    ]
     write_file("copy", bytes_of("phone"))  // A thorough run damages the files that a test writes.
     expect run_command("run copy rainfall=low soil=sandy").stdout.lines() == [
       "yield=poor   66.0%  33/50",
